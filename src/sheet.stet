@@ -1,0 +1,80 @@
+// Reads a CSV file that people fill in, by hand or in a spreadsheet. It goes on past a bad row, so
+// that they can mend all of their mistakes at once.
+import csv
+import unicode
+
+pub data Mistake { line: Int, message: Text }
+
+// The failure for a whole file.
+pub data BadSheet { mistakes: List<Mistake> }
+
+// The failure for one row.
+pub data BadRow { message: Text }
+
+pub type Row { pub readonly line: Int, cells: Map<Text, Text> }
+
+// Returns none if the cell is blank, or the row stops before it, or there's no such column.
+pub fn Row.get(self, column: Str) -> Str? { try @cells.get(column) }
+
+pub fn Row.required(self, column: Str) -> Str {
+  @get(column) else fail BadRow { message: "{column} is blank" }
+}
+
+fn parse_header(cells: [Text], required: [Str]) -> List<Text> {
+  columns = cells.map(cell => cell.lower_ascii().replace(" ", "_"))
+  var seen = Set<Text>()
+  for column in columns {
+    if not seen.add(column) and not column.is_empty() {
+      fail BadRow { message: "the header has {column} twice" }
+    }
+  }
+
+  missing = required.filter(column => not seen.has(column))
+  if not missing.is_empty() {
+    fail BadRow { message: "the header lacks {missing.join(", ")}" }
+  }
+
+  columns
+}
+
+fn parse_row(line: Int, columns: [Text], cells: [Text]) -> Row {
+  var row = Row { line, cells: Map() }
+  for at, cell in cells {
+    if cell.is_empty() { continue }
+    column = columns.get(at) else fail BadRow { message: "it has more cells than the header" }
+    row.cells[column] = cell
+  }
+
+  row
+}
+
+// Returns the trimmed cells of the next row that isn't blank.
+fn next_cells(edit reader: csv.Reader) -> List<Text>? {
+  while reader.next() {
+    cells = reader.row.map(cell => copy unicode.trim(cell))
+    if cells.any(cell => not cell.is_empty()) { return cells }
+  }
+
+  none
+}
+
+// Passes `handle` each row below the header, and then fails if anything was wrong.
+pub fn each_row(text: Str, required: [Str], handle: fn(Row) fails BadRow) fails BadSheet {
+  var reader = csv.reader(text, csv.guess_separator(text)), mistakes = List<Mistake>()
+  {
+    columns = parse_header(next_cells(edit reader) else [], required)
+    while next_cells(edit reader) is some(cells) {
+      handle(parse_row(reader.line, columns, cells)) catch bad {
+        mistakes.push(Mistake { line: reader.line, message: bad.message })
+      }
+    }
+  } catch failure {
+    // Nothing can be trusted after a bad header or a misplaced quote.
+    mistakes.push(match failure {
+      BadRow(bad) => Mistake { line: reader.line, message: bad.message }
+      csv.ParseError(bad) => Mistake { line: bad.line, message: "{bad.kind.message()}" }
+    })
+  }
+
+  if not mistakes.is_empty() { fail BadSheet { mistakes } }
+}

@@ -1,0 +1,33 @@
+// Returns each row that was read, or else each mistake.
+fn read_names(text: Str) -> List<Text> {
+  var rows = List<Text>()
+  each_row(text, ["first_name", "age"], row => {
+    rows.push("{row.line} {row.required("first_name")} {row.get("age") else "-"}")
+  }) catch bad {
+    return bad.mistakes.map(mistake => "line {mistake.line}: {mistake.message}")
+  }
+
+  rows
+}
+
+test "a sheet is read as people and spreadsheets write it" {
+  text = each(
+    "first_name,age\nAda,36\n",
+    "\u{feff}Age; First Name\r\n36;\u{a0}Ada\r\n",
+    "first_name\tother\tage\nAda\tx\t36",
+    "first_name,age,,\n\"Ada\",36,,,,\n",
+  )
+  expect read_names(text) == ["2 Ada 36"]
+}
+
+expect read_names("first_name,age\n\n,\nAda\n") == ["4 Ada -"]
+expect read_names("") == ["line 1: the header lacks first_name, age"]
+expect read_names("age,first_name,Age\n") == ["line 1: the header has age twice"]
+
+test "every bad row is reported" {
+  expect read_names("first_name,age\n,3\nAda,36\nBo,1,2\n\"Cy,4\n") == [
+    "line 2: first_name is blank",
+    "line 4: it has more cells than the header",
+    "line 5: a quote isn't closed",
+  ]
+}
