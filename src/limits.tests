@@ -1,0 +1,48 @@
+const header = "material,kind,max_contact,rinse_within,drying_time,max_applications\n"
+
+fn mistakes_in(rows: Str) -> List<Text> {
+  _ = parse(header + rows) catch bad { return bad.mistakes.map(mistake => mistake.message) }
+  []
+}
+
+test "each kind of material has its own limits" {
+  lab = parse(
+    header + """
+      Résine,compress,20 min,1h30m,2d,
+      water,Compress,2h,None,1d,2
+      water,rinse,,,12h
+      lime,coat,,,24h,3
+      """
+  )
+
+  expect lab.compresses.find("RÉSINE") == Compress {
+    name: "Résine",
+    max_contact: 20m,
+    rinse_within: 90m,
+    drying_time: 48h,
+    max_applications: 1,
+  }
+
+  expect lab.compresses.find("water").rinse_within is none
+  expect lab.rinses.find(none) == Rinse { name: "water", drying_time: 12h }
+  expect lab.coats.find("lime") == Coat { name: "lime", drying_time: 24h, max_applications: 3 }
+  expect lab.coats.find("water") fails BadRow { .. }
+  expect lab.compresses.find(none) fails BadRow { .. }
+}
+
+test "a limit is never guessed" {
+  (row, message) = each(
+    ("gel,compress,,1h,1d", "max_contact is blank"),
+    ("gel,compress,20m,,1d", "rinse_within is blank"),
+    ("gel,compress,20m,1h", "drying_time is blank"),
+    ("gel,compress,20,1h,1d", `max_contact should be like 20m, 1h30m or 2d, but is "20"`),
+    ("lime,coat,,,-1h", `drying_time should be like 20m, 1h30m or 2d, but is "-1h"`),
+    ("lime,coat,,,1M", `drying_time should be like 20m, 1h30m or 2d, but is "1M"`),
+    ("lime,coat,,,1d,0", `max_applications should be 1 or more, but is "0"`),
+    ("lime,wash,,,1d", `kind should be compress, rinse or coat, but is "wash"`),
+    ("lime,coat,5m,,1d", "a coat has no max_contact, so leave it blank"),
+    ("water,rinse,,,1d,2", "a rinse has no max_applications, so leave it blank"),
+    ("lime,coat,,,1d\nLime,coat,,,2d", `the coat "Lime" is listed twice`),
+  )
+  expect mistakes_in(row) == [message]
+}
