@@ -1,5 +1,7 @@
 // What the tests of several modules share.
 import ./grid { Area, Cell, Span }
+import ./limits
+import ./work_log { Entry }
 
 // Generated rectangles lie on a small wall, so that they often overlap.
 const wall_size = 5
@@ -20,3 +22,23 @@ pub fn wall_cells() -> List<Cell> {
 }
 
 pub fn area_named(name: Str) -> Area { Area.parse(name) else panic("a test's area is valid") }
+
+pub const limits_text = """
+  material,kind,max_contact,rinse_within,drying_time,max_applications
+  salt,compress,20m,30m,3h,1
+  pulp,compress,1h,none,2h,2
+  water,rinse,,,1h,
+  lime,coat,,,4h,2
+  silicate,coat,,,30m,1
+  """
+
+pub const log_header = "time,action,area,material,note\n"
+
+pub fn entries_of(rows: Str) -> List<Entry> {
+  work_log.parse(log_header + rows, limits.parse(limits_text))
+}
+
+// Reads one day's rows, such as "09:00,apply,A1,salt". The first is on line 2.
+pub fn day_of(rows: [Str]) -> List<Entry> {
+  entries_of(rows.map(row => "2026-05-04 {row}").join("\n"))
+}

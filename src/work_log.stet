@@ -1,0 +1,85 @@
+// The conservators' log of what they did, where and when.
+import zone
+import ./grid { Area }
+import ./limits { Coat, Compress, Limits, Rinse }
+import ./sheet { BadRow, Row }
+
+const required_columns: [Str; 4] = ["time", "action", "area", "material"]
+
+const time_patterns: [Str; 8] = [
+  "%F %H:%M", "%F %T", "%FT%H:%M", "%FT%T", "%F %H:%M %z", "%F %T %z", "%FT%H:%M %z", "%FT%T %z",
+]
+
+pub type Action =
+  | apply(Compress)
+  | remove(Compress?)  // With no material, it removes whatever compresses are there.
+  | rinse(Rinse)
+  | coat(Coat)
+
+pub data Entry {
+  line: Int,
+  time: Moment,
+  written_time: Text,
+  action: Action,
+  area: Area,
+  note: Text?,
+}
+
+fn parse_time(text: Str) -> zone.ParsedTime {
+  for pattern in time_patterns {
+    if zone.parse(pattern, text) is some(parsed) { return parsed }
+  }
+
+  fail BadRow { message: "time should be like 2026-05-04 09:30, but is \"{text}\"" }
+}
+
+// A time without an offset is read from a clock that never changes.
+fn moment_of(parsed: zone.ParsedTime) -> Moment {
+  local = parsed.local_time()
+  local.date.at(local.time) - Duration.from_seconds(parsed.offset else 0)
+}
+
+fn parse_area(text: Str) -> Area {
+  Area.parse(text) else fail BadRow { message: "area should be like B2:D5, but is \"{text}\"" }
+}
+
+fn parse_action(row: Row, lab: Limits) -> Action {
+  word = row.required("action")
+  material = row.get("material")
+  match word.lower_ascii() {
+    "apply" => :apply(lab.compresses.find(material))
+    "remove" if material is none => :remove(none)
+    "remove" => :remove(lab.compresses.find(material))
+    "rinse" => :rinse(lab.rinses.find(material))
+    "coat" => :coat(lab.coats.find(material))
+    else => fail BadRow {
+      message: "action should be apply, remove, rinse or coat, but is \"{word}\"",
+    }
+  }
+}
+
+// Returns the entries in order of time. Those with the same time keep the order of their lines.
+pub fn parse(text: Str, lab: Limits) -> List<Entry> {
+  var entries = List<Entry>(), log_has_offsets: Bool? = none
+  sheet.each_row(text, required_columns, row => {
+    written_time = row.required("time")
+    parsed = parse_time(written_time)
+    has_offset = parsed.offset is not none
+    if log_has_offsets is some(expected) and has_offset != expected {
+      fail BadRow { message: "either every time needs a UTC offset, or none may have one" }
+    }
+
+    log_has_offsets = has_offset
+    entries.push(Entry {
+      line: row.line,
+      time: moment_of(parsed),
+      written_time,
+      action: parse_action(row, lab),
+      area: parse_area(row.required("area")),
+      note: row.get("note"),
+    })
+  })
+
+  entries.sort_by(entry => entry.time)
+  entries
+}

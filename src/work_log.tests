@@ -1,0 +1,58 @@
+import ./helpers { day_of, entries_of }
+
+fn mistakes_in(rows: Str) -> List<Text> {
+  _ = entries_of(rows) catch bad { return bad.mistakes.map(mistake => mistake.message) }
+  []
+}
+
+fn time_between(first: Str, second: Str) -> Duration {
+  entries = entries_of("{first},rinse,A1\n{second},rinse,A1")
+  entries[1].time - entries[0].time
+}
+
+test "each action is read with its material's limits" {
+  entries = day_of([
+    "09:00,Apply,b2:c3,SALT,over tissue",
+    "09:10,remove,B2,salt",
+    "09:20,remove,B2:C3",
+    "09:30,rinse,B2:C3",
+    "15:00,coat,B2:C3,lime",
+  ])
+  expect entries[0].action is :apply(laid) and laid.max_contact == 20m
+  expect entries[0].area.name() == "B2:C3" and entries[0].note == "over tissue"
+  expect entries[1].action is :remove(some(lifted)) and lifted.name == "salt"
+  expect entries[2].action is :remove(none)
+  expect entries[3].action is :rinse(rinse) and rinse.name == "water"
+  expect entries[4].action is :coat(coat) and coat.drying_time == 4h
+}
+
+test "entries are put in order of time, and ties keep the order of their lines" {
+  entries = day_of(["10:00,rinse,A1", "9:00,remove,A1", "09:00,apply,A1,salt", "08:00,rinse,A1"])
+  expect entries.map(entry => entry.line) == [5, 3, 4, 2]
+}
+
+expect time_between("2028-02-28 23:50", "2028-03-01T00:10:30") == 24h + 20m + 30s
+expect time_between("2026-03-29 01:50+01:00", "2026-03-29 03:10 +02:00") == 20m
+expect time_between("2026-05-04T09:00:00Z", "2026-05-04 05:00-05:00") == 1h
+expect time_between("0001-01-01 00:00", "9999-12-31 00:00") == 24h * 3_652_058
+
+test "a time that's incomplete or impossible is refused" {
+  text = each("2026-05-04", "09:30", "2026-02-30 09:30", "2026-05-04 25:00", "04/05/2026 09:30")
+  expect mistakes_in("{text},rinse,A1")
+    == ["time should be like 2026-05-04 09:30, but is \"{text}\""]
+}
+
+expect mistakes_in("2026-05-04 09:00,rinse,A1\n2026-05-04 10:00Z,rinse,A1")
+  == ["either every time needs a UTC offset, or none may have one"]
+
+test "a row that can't be understood is refused" {
+  (cells, message) = each(
+    ("scrub,A1", `action should be apply, remove, rinse or coat, but is "scrub"`),
+    ("rinse", "area is blank"),
+    ("rinse,halo", `area should be like B2:D5, but is "halo"`),
+    ("apply,A1,lime", `the limits have no compress called "lime"`),
+    ("remove,A1,slat", `the limits have no compress called "slat"`),
+    ("coat,A1", "material is blank, and the limits don't have just one coat"),
+  )
+  expect mistakes_in("2026-05-04 09:00,{cells}") == [message]
+}
