@@ -1,9 +1,15 @@
 // Judges one region's history by the lab's limits. Meeting a limit exactly is allowed.
 import ./contacts { Contact }
-import ./work_log { Entry }
+import ./work_log { Action, Entry }
 
 // A time that was on the wrong side of its limit.
 pub data Breach { actual: Duration, limit: Duration }
+
+// How many times a material had been applied, and how many the lab allows.
+pub data Repeat { count: Int, limit: Int }
+
+// A step from which the wall needs time to dry.
+data Wetting { step: Size, drying_time: Duration }
 
 // A Size here is the other step of the history that's involved.
 pub type Problem =
@@ -12,6 +18,10 @@ pub type Problem =
   | never_rinsed
   | rinsed_late(Breach)
   | coated_unrinsed(Size)
+  | repeated(Repeat)
+  | laid_over_compress(Size)
+  | coated_over_compress(Size)
+  | too_soon(Size, Breach)
 
 pub data Finding { step: Size, problem: Problem }
 
@@ -40,6 +50,67 @@ fn rinse_problem(history: [Entry], laid: [Contact], contact: Contact) -> Problem
   :never_rinsed
 }
 
+fn repeat_problem(history: [Entry], step: Size) -> Problem? {
+  action = history[step].action
+  limit = match action {
+    :apply(compress) => compress.max_applications
+    :coat(coat) => coat.max_applications
+    :remove(_) | :rinse(_) => return none
+  }
+
+  count = history[..step].count(entry => entry.action == action) + 1
+  if count > limit { :repeated(Repeat { count, limit }) } else { none }
+}
+
+fn overlap_problem(history: [Entry], laid: [Contact], step: Size) -> Problem? {
+  under = try laid.first_where(contact => contact.is_on_during(step))
+  match history[step].action {
+    :apply(_) => :laid_over_compress(under.step)
+    :coat(_) => :coated_over_compress(under.step)
+    :remove(_) | :rinse(_) => none
+  }
+}
+
+// The wall starts to dry from a compress only when that's removed.
+fn wettings(history: [Entry], laid: [Contact]) -> List<Wetting> {
+  var wet = List<Wetting>()
+  for contact in laid {
+    removal = contact.removal else continue
+    wet.push(Wetting { step: removal.step, drying_time: contact.compress.drying_time })
+  }
+
+  for step, entry in history {
+    match entry.action {
+      :rinse(rinse) => wet.push(Wetting { step, drying_time: rinse.drying_time })
+      :coat(coat) => wet.push(Wetting { step, drying_time: coat.drying_time })
+      :apply(_) | :remove(_) => {}
+    }
+  }
+
+  wet
+}
+
+// A coat needs a dry wall, and a fresh coat mustn't be wetted.
+table must_wait(earlier: Action, later: Action) -> Bool {
+  _        | :coat(_)               => true
+  :coat(_) | :apply(_) or :rinse(_) => true
+  _        | _                      => false
+}
+
+fn drying_problem(history: [Entry], wet: [Wetting], step: Size) -> Problem? {
+  entry = history[step]
+  still_wet = wet.filter(
+    wetting => wetting.step < step
+      and must_wait(history[wetting.step].action, entry.action)
+      and entry.time - history[wetting.step].time < wetting.drying_time
+  )
+
+  // The last to dry is the one that says when the work could have been done.
+  slowest = try still_wet.max_by(wetting => history[wetting.step].time + wetting.drying_time)
+  actual = entry.time - history[slowest.step].time
+  :too_soon(slowest.step, Breach { actual, limit: slowest.drying_time })
+}
+
 fn record(edit found: List<Finding>, step: Size, problem: Problem?) {
   if problem is some(present) { found.push(Finding { step, problem: present }) }
 }
@@ -50,6 +121,13 @@ pub fn judge(history: [Entry], laid: [Contact]) -> List<Finding> {
   for contact in laid {
     record(edit found, contact.step, contact_problem(contact))
     record(edit found, contact.step, rinse_problem(history, laid, contact))
+  }
+
+  wet = wettings(history, laid)
+  for step in 0..history.size {
+    record(edit found, step, repeat_problem(history, step))
+    record(edit found, step, overlap_problem(history, laid, step))
+    record(edit found, step, drying_problem(history, wet, step))
   }
 
   found

@@ -34,3 +34,45 @@ test "a rinse doesn't count while a compress is on" {
   expect problems_after_salt(["09:22,apply,A1,pulp", "09:25,rinse,A1", "09:40,remove,A1"])
     == [:never_rinsed]
 }
+
+test "each material is counted against its own limit" {
+  twice = ["09:00,apply,A1,pulp", "09:10,remove,A1", "09:20,apply,A1,pulp", "09:30,remove,A1"]
+  expect problems(twice) == []
+  expect problems(twice[..] + ["09:40,apply,A1,salt", "09:50,remove,A1", "09:55,rinse,A1"]) == []
+  expect problems(twice[..] + ["09:40,apply,A1,pulp", "09:50,remove,A1"])
+    == [:repeated(Repeat { count: 3, limit: 2 })]
+  expect problems(["09:00,coat,A1,silicate", "12:00,coat,A1,silicate"])
+    == [:repeated(Repeat { count: 2, limit: 1 })]
+}
+
+test "overlapping compresses are flagged even where two are allowed" {
+  expect problems(["09:00,apply,A1,pulp", "09:10,apply,A1,pulp", "09:30,remove,A1"])
+    == [:laid_over_compress(0)]
+}
+
+test "a coat over a compress that's still on is given no drying time" {
+  expect problems(["09:00,apply,A1,pulp", "23:00,coat,A1,lime"])
+    == [:not_removed, :coated_over_compress(0)]
+}
+
+test "drying is counted from the removal, and a rinse doesn't shorten it" {
+  expect problems_after_salt(["09:30,rinse,A1", "12:20,coat,A1,lime"]) == []
+  expect problems_after_salt(["09:30,rinse,A1", "12:19,coat,A1,lime"])
+    == [:too_soon(1, Breach { actual: 179m, limit: 3h })]
+}
+
+test "a coat waits for every earlier coat, and the slowest is named" {
+  expect problems(["09:00,coat,A1,lime", "10:00,coat,A1,silicate", "10:10,coat,A1,lime"]) == [
+    :too_soon(0, Breach { actual: 1h, limit: 4h }),
+    :too_soon(0, Breach { actual: 70m, limit: 4h }),
+  ]
+}
+
+test "a fresh coat mustn't be wetted" {
+  expect problems(["09:00,coat,A1,lime", "10:00,rinse,A1"])
+    == [:too_soon(0, Breach { actual: 1h, limit: 4h })]
+}
+
+test "a removal that lifts nothing doesn't wet the wall" {
+  expect problems(["09:00,remove,A1", "09:01,coat,A1,lime"]) == []
+}
