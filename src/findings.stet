@@ -22,6 +22,7 @@ pub type Problem =
   | laid_over_compress(Size)
   | coated_over_compress(Size)
   | too_soon(Size, Breach)
+  | stray_removal
 
 pub data Finding { step: Size, problem: Problem }
 
