@@ -62,7 +62,7 @@ fn parse_action(row: Row, lab: Limits) -> Action {
 pub fn parse(text: Str, lab: Limits) -> List<Entry> {
   var entries = List<Entry>(), log_has_offsets: Bool? = none
   sheet.each_row(text, required_columns, row => {
-    written_time = row.required("time")
+    written_time = row.required("time").words().list().join(" ")
     parsed = parse_time(written_time)
     has_offset = parsed.offset is not none
     if log_has_offsets is some(expected) and has_offset != expected {
