@@ -15,6 +15,10 @@ pub data Dossier {
 
 pub fn Dossier.is_flagged(self) -> Bool { not @findings.is_empty() }
 
+pub fn Dossier.label(self) -> Text {
+  if @is_flagged() { "{@number}!" } else { "{@number}" }
+}
+
 fn dossier_of(entries: [Entry], number: Int, region: Region) -> Dossier {
   history = region.cover.map(at => entries[at])
   laid = contacts.pair(history)
