@@ -25,6 +25,12 @@ test "flagged regions are reported, and the others on request" with scenarios {
       3 cells treated, in 2 regions, with 1 flagged.
         no removal     1 cell in region 2
 
+          A    B    C
+        ┌─────────┬────┐
+      1 │ 1    1  │ 2! │
+        └─────────┴────┘
+      Numbers are regions. ! is flagged, and . is untreated.
+
       Region 2! (1 cell): C1
         line 2  2026-05-04 09:00  apply salt [halo, left]
           ! no removal: none is recorded here, so the contact time is unknown

@@ -2,6 +2,7 @@
 import unicode/wrapping
 import ./histories { Flag }
 import ./survey { Dossier }
+import ./wall_map { Tile }
 
 pub data Layout { width: Int, shows_all: Bool }
 
@@ -42,6 +43,14 @@ fn summary(dossiers: [Dossier], width: Int) -> Text {
   text
 }
 
+fn write_map<E>(dossiers: [Dossier], width: Int, print: fn(Str) fails E) {
+  if dossiers.is_empty() { return }
+  tiles = dossiers.flat_map(dossier => dossier.region.outline()
+    .map(area => Tile { area, label: dossier.label() }))
+  wall_map.write(tiles, width, print)
+  print("Numbers are regions. ! is flagged, and . is untreated.")
+}
+
 fn write_region<E>(dossier: Dossier, width: Int, print: fn(Str) fails E) {
   heading = "Region {dossier.label()} ({cells_text(dossier.region.cell_count())}): "
   print(hanging(heading, dossier.region.outline().map(area => area.name()).join(", "), width))
@@ -50,6 +59,7 @@ fn write_region<E>(dossier: Dossier, width: Int, print: fn(Str) fails E) {
 
 pub fn write_wall<E>(dossiers: [Dossier], layout: Layout, print: fn(Str) fails E) {
   print(summary(dossiers, layout.width))
+  write_map(dossiers, layout.width, print)
   for dossier in dossiers {
     if not layout.shows_all and not dossier.is_flagged() { continue }
     print("")
