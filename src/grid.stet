@@ -16,6 +16,12 @@ pub fn Span.length(self) -> Size { @end - @start }
 
 pub fn Area.has(self, cell: Cell) -> Bool { @columns.has(cell.column) and @rows.has(cell.row) }
 
+fn Span.overlaps(self, other: Span) -> Bool { @start < other.end and other.start < @end }
+
+pub fn Area.overlaps(self, other: Area) -> Bool {
+  @columns.overlaps(other.columns) and @rows.overlaps(other.rows)
+}
+
 pub fn Area.cell_count(self) -> i128 { i128(@columns.length()) * i128(@rows.length()) }
 
 // Columns are named A to Z, then AA, AB and so on.
@@ -65,4 +71,13 @@ pub fn Area.parse(text: Str) -> Area? {
     columns: span_between(corner.column, opposite.column),
     rows: span_between(corner.row, opposite.row),
   }
+}
+
+pub Area is Shown {
+  fn text(self) -> Text { @name() }
+}
+
+pub Area is FromText {
+  misfit = "must be like B2 or B2:D5"
+  fn read(text: Str) -> Area? { Area.parse(text) }
 }

@@ -1,3 +1,5 @@
+import ./helpers { Corners, wall_cells }
+
 expect [0, 25, 26, 701, 702].map(column => column_name(column)) == ["A", "Z", "AA", "ZZ", "AAA"]
 
 test "an area includes both of its corners, however they're written" {
@@ -21,4 +23,9 @@ test "an area's name reads back" (area: Area) { expect Area.parse(area.name()) =
 
 test "a damaged name is refused, or is read as an area" (before: Text, after: Text) {
   if Area.parse("{before}B2{after}") is some(area) { expect Area.parse(area.name()) == area }
+}
+
+test "areas overlap if they share a cell" (a: Corners, b: Corners) {
+  (first, second) = (a.area(), b.area())
+  expect first.overlaps(second) == wall_cells().any(cell => first.has(cell) and second.has(cell))
 }

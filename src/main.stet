@@ -4,6 +4,7 @@
 import cli
 import io
 import printf
+import ./grid { Area }
 import ./limits
 import ./report
 import ./sheet { BadSheet }
@@ -19,11 +20,16 @@ data Options {
   // CSV: material, kind, max_contact, rinse_within, drying_time, max_applications
   limits: cli.File,
   all: Bool,           // print the histories of regions that aren't flagged too
+  at: Area?,           // print only the histories in this cell or area, such as D4 or D4:F9
   width: Width = 100,  // the width of the page, in characters
 }
 
 Options is cli.Cli {
-  log as "LOG", limits as "-l --limits FILE", all as "-a --all", width as "-w --width"
+  log as "LOG",
+  limits as "-l --limits FILE",
+  all as "-a --all",
+  at as "--at AREA",
+  width as "-w --width"
 }
 
 table Outcome | exit_code: u8 {
@@ -47,9 +53,15 @@ fn load<T: Owned>(file: cli.File, parse: fn(Str) -> T fails BadSheet) -> T {
 fn run(options: Options) -> Outcome {
   lab = load(options.limits, text => limits.parse(text))
   entries = load(options.log, text => work_log.parse(text, lab))
-  dossiers = survey.examine(entries)
-  layout = report.Layout { width: options.width, shows_all: options.all }
-  io.with_stdout(add => report.write_wall(dossiers, layout, line => add("{line}\n")))
+  var dossiers = survey.examine(entries)
+  if options.at is some(area) {
+    dossiers.retain(dossier => dossier.region.reaches(area))
+    io.with_stdout(add => report.write_area(dossiers, area, options.width, line => add("{line}\n")))
+  } else {
+    layout = report.Layout { width: options.width, shows_all: options.all }
+    io.with_stdout(add => report.write_wall(dossiers, layout, line => add("{line}\n")))
+  }
+
   if dossiers.any(dossier => dossier.is_flagged()) { :flagged } else { :clear }
 }
 

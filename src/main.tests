@@ -41,6 +41,25 @@ test "flagged regions are reported, and the others on request" with scenarios {
   })
 }
 
+test "one place can be looked up, and the exit code is about that place" with scenarios {
+  with_log(partial_removal, () => {
+    stdout = """
+      B1 is reached by 1 region.
+
+      Region 1 (2 cells): A1:B1
+        line 2  2026-05-04 09:00  apply salt [halo, left]
+        line 3  2026-05-04 09:15  remove salt of line 2 after 15m
+        line 4  2026-05-04 09:20  rinse with water
+
+      """
+    expect run_command("{command} --at b1") == CommandResult { stdout }
+    expect run_command("{command} --at B1:F9").exit_code == 1
+    expect run_command("{command} --at D1")
+      == CommandResult { stdout: "No treatment is recorded in D1.\n" }
+    expect run_command("{command} --at halo").exit_code == 2
+  })
+}
+
 test "an empty log has nothing to flag" with scenarios {
   with_log("", () => {
     expect run_command(command)

@@ -13,6 +13,8 @@ data Patch { area: Area, cover: Cover }
 
 pub fn Region.has(self, cell: Cell) -> Bool { @patches.any(patch => patch.has(cell)) }
 
+pub fn Region.reaches(self, area: Area) -> Bool { @patches.any(patch => patch.overlaps(area)) }
+
 pub fn Region.cell_count(self) -> i128 { @patches.sum(patch => patch.cell_count()) }
 
 // Cuts the whole extent of the spans wherever one of them starts or ends.

@@ -1,5 +1,6 @@
 // Lays out the report. It's passed on a line at a time, since it can be much larger than the log.
 import unicode/wrapping
+import ./grid { Area }
 import ./histories { Flag }
 import ./survey { Dossier }
 import ./wall_map { Tile }
@@ -53,6 +54,7 @@ fn write_map<E>(dossiers: [Dossier], width: Int, print: fn(Str) fails E) {
 
 fn write_region<E>(dossier: Dossier, width: Int, print: fn(Str) fails E) {
   heading = "Region {dossier.label()} ({cells_text(dossier.region.cell_count())}): "
+  print("")
   print(hanging(heading, dossier.region.outline().map(area => area.name()).join(", "), width))
   for line in histories.lines(dossier) { print(line) }
 }
@@ -61,8 +63,17 @@ pub fn write_wall<E>(dossiers: [Dossier], layout: Layout, print: fn(Str) fails E
   print(summary(dossiers, layout.width))
   write_map(dossiers, layout.width, print)
   for dossier in dossiers {
-    if not layout.shows_all and not dossier.is_flagged() { continue }
-    print("")
-    write_region(dossier, layout.width, print)
+    if layout.shows_all or dossier.is_flagged() { write_region(dossier, layout.width, print) }
   }
+}
+
+// Prints the histories of the regions that reach into one area, whether or not they're flagged.
+pub fn write_area<E>(reaching: [Dossier], area: Area, width: Int, print: fn(Str) fails E) {
+  if reaching.is_empty() {
+    print("No treatment is recorded in {area.name()}.")
+    return
+  }
+
+  print("{area.name()} is reached by {reaching.size.with_noun("region")}.")
+  for dossier in reaching { write_region(dossier, width, print) }
 }
