@@ -1,0 +1,143 @@
+// Compares the survey with a plain model, which replays a generated log over one cell at a time.
+// The model counts in minutes, and has its own copy of the limits in helpers.tests.
+import ./grid { Cell }
+import ./helpers { Corners, day_of, wall_cells }
+import ./histories { Flag }
+import ./survey { Dossier }
+
+type Verb = apply | remove | rinse | coat
+
+table Job     | verb: Verb | material: Str | contact: Int | drying: Int | most: Int {
+  salt        | :apply     | "salt"        | 20           | 180         | 1
+  pulp        | :apply     | "pulp"        | 60           | 120         | 2
+  remove_all  | :remove    | ""            | 0            | 0           | 0
+  remove_salt | :remove    | "salt"        | 0            | 0           | 0
+  water       | :rinse     | "water"       | 0            | 60          | 0
+  lime        | :coat      | "lime"        | 0            | 240         | 2
+  silicate    | :coat      | "silicate"    | 0            | 30          | 1
+}
+
+const minutes_to_rinse_salt = 30
+
+// Times come in steps of ten minutes, so that they often tie or meet a limit exactly.
+type Tick = Int where 0 <= it <= 30
+data Work { tick: Tick, job: Job, corners: Corners }
+data Event { line: Int, minute: Int, job: Job }
+
+data Spot {
+  done: List<Event> = [],
+  lying: List<Event> = [],
+  unrinsed: List<Event> = [],  // Here and in `wet`, a compress has the minute of its removal.
+  wet: List<Event> = [],
+  contacts: Set<(Int, Int, Int)> = Set(),  // The lines that applied and removed, and the minutes.
+  flags: Set<(Int, Flag)> = Set(),
+}
+
+fn Spot.flag(edit self, event: Event, flag: Flag) { @flags.add((event.line, flag)) }
+
+fn Spot.remove(edit self, event: Event) {
+  for compress in replace(edit @lying, []) {
+    if event.job == :remove_salt and compress.job != :salt {
+      @lying.push(compress)
+      continue
+    }
+
+    minutes = event.minute - compress.minute
+    @contacts.add((compress.line, event.line, minutes))
+    if minutes > compress.job.contact { @flag(compress, :long_contact) }
+    @wet.push(Event { ..compress, minute: event.minute })
+    if compress.job == :salt { @unrinsed.push(Event { ..compress, minute: event.minute }) }
+  }
+}
+
+fn Spot.rinse(edit self, event: Event) {
+  if not @lying.is_empty() { return }
+  for residue in replace(edit @unrinsed, []) {
+    if event.minute > residue.minute + minutes_to_rinse_salt { @flag(residue, :missed_rinse) }
+  }
+}
+
+fn Spot.give_up_rinsing(edit self) {
+  for residue in replace(edit @unrinsed, []) { @flag(residue, :missed_rinse) }
+}
+
+fn Spot.treat(edit self, event: Event) {
+  @done.push(event)
+  @wet.retain(earlier => earlier.minute + earlier.job.drying > event.minute)
+  verb = event.job.verb
+  if verb != :remove and @wet.any(earlier => earlier.job.verb == :coat) { @flag(event, :too_soon) }
+  if verb is :apply | :coat and @done.count(other => other.job == event.job) > event.job.most {
+    @flag(event, :treated_twice)
+  }
+
+  match verb {
+    :apply => {
+      if not @lying.is_empty() { @flag(event, :treated_twice) }
+      @lying.push(event)
+    }
+    :remove => @remove(event)
+    :rinse => {
+      @rinse(event)
+      @wet.push(event)
+    }
+    :coat => {
+      if not @lying.is_empty() or not @wet.is_empty() { @flag(event, :too_soon) }
+      @give_up_rinsing()
+      @wet.push(event)
+    }
+  }
+}
+
+fn replay(log: [Work], cell: Cell) -> Spot {
+  var spot = Spot {}
+  for tick in 0..=30 {
+    for at, work in log {
+      if work.tick == tick and work.corners.area().has(cell) {
+        spot.treat(Event { line: at + 2, minute: tick * 10, job: work.job })
+      }
+    }
+  }
+
+  spot.give_up_rinsing()
+  for compress in copy spot.lying { spot.flag(compress, :no_removal) }
+  spot
+}
+
+fn Work.row(self) -> Text {
+  "{@tick / 6}:{@tick % 6}0,{@job.verb.name},{@corners.area()},{@job.material}"
+}
+
+fn expect_same(dossier: Dossier, spot: Spot) {
+  lines = dossier.history.map(entry => entry.line)
+  expect lines == spot.done.map(event => event.line)
+
+  paired = dossier.contacts.filter_map(contact => {
+    removal = try contact.removal
+    (lines[contact.step], lines[removal.step], removal.contact_time / 1m)
+  })
+
+  expect Set.of(paired) == spot.contacts
+
+  flags = dossier.findings.map(finding => (lines[finding.step], Flag.of(finding.problem)))
+  expect Set.of(flags) == spot.flags
+}
+
+test "every cell has the history, the contacts and the flags that the model gives it" (
+  log: List<Work>,
+) {
+  dossiers = survey.examine(day_of(log.map(work => work.row()).map(row => row[..])))
+  spots = wall_cells().map(cell => replay(log, cell))
+  useful_removals = spots.flat_map(spot => spot.contacts.map(contact => contact.1))
+  for at, cell in wall_cells() {
+    var spot = copy spots[at]
+    for event in spots[at].done {
+      if event.job.verb == :remove and not useful_removals.has(event.line) {
+        spot.flag(event, :stray_removal)
+      }
+    }
+
+    holders = dossiers.filter(dossier => dossier.region.has(cell))
+    expect holders.size == if spot.done.is_empty() { 0 } else { 1 }
+    for dossier in holders { expect_same(dossier, spot) }
+  }
+}
