@@ -17,36 +17,237 @@ pub fn Region.reaches(self, area: Area) -> Bool { @patches.any(patch => patch.ov
 
 pub fn Region.cell_count(self) -> i128 { @patches.sum(patch => patch.cell_count()) }
 
+pub spec fn cover_at(areas: [Area], cell: Cell) -> List<Int> {
+  claim every i in result { 0 <= i < areas.size and areas[i].has(cell) }
+  claim every i, area in areas {
+    if area.has(cell) { result.has(i) }
+  }
+
+  range_list(0, areas.size).filter(i => areas[i].has(cell))
+}
+
+// The strip is wholly inside the span, or wholly outside it.
+spec fn is_uncut(strip: Span, span: Span) -> Bool {
+  not (strip.start < span.start < strip.end) and not (strip.start < span.end < strip.end)
+}
+
+// Every cell of the patch was treated, and has this cover.
+spec fn is_cover_of(cover: [Int], patch: Area, areas: [Area]) -> Bool {
+  cover.size > 0 and every cell: Cell {
+    if patch.has(cell) { cover == cover_at(areas, cell) }
+  }
+}
+
+fn spans_between(edges: [Size]) -> List<Span> {
+  proved require every j in 0..edges.size {
+    every i in 0..j { edges[i] < edges[j] }
+  }
+
+  claim every strip in result {
+    every edge in edges { not (strip.start < edge < strip.end) }
+  }
+
+  claim every position: Size {
+    if edges.size > 0 and edges[0] <= position < edges[edges.size - 1] {
+      result.any(strip => strip.has(position))
+    }
+  }
+
+  var between = List<Span>()
+  for i in 1..edges.size {
+    invariant every strip in between {
+      every edge in edges { not (strip.start < edge < strip.end) }
+    }
+
+    invariant every position: Size {
+      if edges.size > 0 and edges[0] <= position < edges[i - 1] {
+        between.any(strip => strip.has(position))
+      }
+    }
+
+    between.push(Span { start: edges[i - 1], end: edges[i] })
+  }
+
+  between
+}
+
 // Cuts the whole extent of the spans wherever one of them starts or ends.
 pub fn strips(spans: [Span]) -> List<Span> {
+  claim every strip in result {
+    every span in spans { is_uncut(strip, span) }
+  }
+
+  claim every position: Size {
+    if spans.any(span => span.has(position)) { result.any(strip => strip.has(position)) }
+  }
+
   var edges = spans.map(span => span.start) + spans.map(span => span.end)
+  prove every span in spans { edges.has(span.start) and edges.has(span.end) }
   edges.sort()
   edges.dedup()
-  if edges.is_empty() { return [] }
-  List.filled_by(edges.size - 1, i => Span { start: edges[i], end: edges[i + 1] })
+  prove every span in spans { edges.has(span.start) and edges.has(span.end) }
+  spans_between(edges)
+}
+
+// Returns the positions of the rectangles that cross a row.
+fn crossing_row(areas: [Area], row: Size) -> List<Int> {
+  claim result == range_list(0, areas.size).filter(i => areas[i].rows.has(row))
+
+  var crossing = List<Int>()
+  for at, area in areas {
+    invariant crossing == range_list(0, at).filter(i => areas[i].rows.has(row))
+
+    if area.rows.has(row) { crossing.push(at) }
+  }
+
+  crossing
+}
+
+// If no edge cuts a patch, its top left cell stands for all of them.
+proof fn corner_stands_for(cell: Cell, patch: Area, areas: [Area], count: Int) {
+  require patch.has(cell), 0 <= count <= areas.size
+  require every area in areas {
+    is_uncut(patch.rows, area.rows)
+      and if area.rows.has(patch.rows.start) { is_uncut(patch.columns, area.columns) }
+  }
+
+  claim range_list(0, count).filter(i => areas[i].has(cell))
+    == range_list(0, count)
+      .filter(i => areas[i].rows.has(patch.rows.start))
+      .filter(i => areas[i].columns.has(patch.columns.start))
+
+  if count > 0 { corner_stands_for(cell, patch, areas, count - 1) }
 }
 
 // Returns the covered patches in one strip of rows, from left to right.
 fn patches_across(areas: [Area], rows: Span) -> List<Patch> {
-  crossing = List.filled_by(areas.size, i => Int(i)).filter(i => areas[i].rows.has(rows.start))
-  strips(crossing.map(i => areas[i].columns))
-    .map(columns => Patch {
-      area: Area { columns, rows },
-      cover: crossing.filter(i => areas[i].columns.has(columns.start)),
-    })
-    .filter(patch => not patch.cover.is_empty())
+  proved require every area in areas { is_uncut(rows, area.rows) }
+  claim every patch in result { is_cover_of(patch.cover, patch.area, areas) }
+  claim every cell: Cell {
+    if rows.has(cell.row) and cover_at(areas, cell).size > 0 {
+      result.any(patch => patch.area.has(cell))
+    }
+  }
+
+  crossing = crossing_row(areas, rows.start)
+  column_strips = strips(crossing.map(i => areas[i].columns))
+  prove every i, area in areas {
+    if area.rows.has(rows.start) { crossing.has(i) }
+  }
+
+  prove every strip in column_strips {
+    every area in areas {
+      if area.rows.has(rows.start) { is_uncut(strip, area.columns) }
+    }
+  }
+
+  prove every cell: Cell {
+    if rows.has(cell.row) and cover_at(areas, cell).size > 0 {
+      column_strips.any(strip => strip.has(cell.column))
+    }
+  } by {
+    prove crossing.has(cover_at(areas, cell)[0])
+  }
+
+  var patches = List<Patch>()
+  for at, columns in column_strips {
+    invariant every patch in patches { is_cover_of(patch.cover, patch.area, areas) }
+    invariant every cell: Cell {
+      if rows.has(cell.row)
+          and cover_at(areas, cell).size > 0
+          and column_strips[..at].any(strip => strip.has(cell.column)) {
+        patches.any(patch => patch.area.has(cell))
+      }
+    }
+
+    area = Area { columns, rows }
+    cover = crossing.filter(i => areas[i].columns.has(columns.start))
+    prove every cell: Cell {
+      if area.has(cell) { cover == cover_at(areas, cell) }
+    } by {
+      corner_stands_for(cell, area, areas, areas.size)
+    }
+
+    if not cover.is_empty() { patches.push(Patch { area, cover }) }
+  }
+
+  patches
+}
+
+type PatchesByCover = Map<Cover, List<Area>>
+
+spec fn is_sound(groups: PatchesByCover, areas: [Area]) -> Bool {
+  every cover, patches in groups {
+    every patch in patches { is_cover_of(cover, patch, areas) }
+  }
+}
+
+spec fn holds(groups: PatchesByCover, cell: Cell) -> Bool {
+  any _, patches in groups { patches.any(patch => patch.has(cell)) }
+}
+
+fn file_patches(edit groups: PatchesByCover, areas: [Area], rows: Span) {
+  proved require is_sound(groups, areas), every area in areas { is_uncut(rows, area.rows) }
+  claim is_sound(groups, areas)
+  claim every cell: Cell {
+    if holds(old groups, cell) or (rows.has(cell.row) and cover_at(areas, cell).size > 0) {
+      holds(groups, cell)
+    }
+  }
+
+  patches = patches_across(areas, rows)
+  for at, patch in patches {
+    invariant is_sound(groups, areas)
+    invariant every cell: Cell {
+      if holds(old groups, cell) or patches[..at].any(done => done.area.has(cell)) {
+        holds(groups, cell)
+      }
+    }
+
+    groups.get_or_insert(patch.cover, []).push(patch.area)
+  }
 }
 
 // Returns the regions in the order in which a reader meets them, from the top left.
 pub fn divide(areas: [Area]) -> List<Region> {
-  var patches_by_cover = Map<Cover, List<Area>>()
-  for rows in strips(areas.map(area => area.rows)) {
-    for patch in patches_across(areas, rows) {
-      patches_by_cover.get_or_insert(patch.cover, []).push(patch.area)
+  // A cell is in a region if it was treated, and only then.
+  claim every cell: Cell {
+    result.any(region => region.has(cell)) == areas.any(area => area.has(cell))
+  }
+
+  // A region's cover is that of each of its cells.
+  claim every cell: Cell {
+    every region in result {
+      if region.has(cell) { region.cover == cover_at(areas, cell) }
     }
   }
 
-  patches_by_cover.map((cover, patches) => Region { cover, patches })
+  // No two regions have the same cover, or share a cell.
+  claim every j in 0..result.size {
+    every i in 0..j { result[i].cover != result[j].cover }
+  }
+
+  claim every cell: Cell {
+    every j in 0..result.size {
+      every i in 0..j { not (result[i].has(cell) and result[j].has(cell)) }
+    }
+  }
+
+  row_strips = strips(areas.map(area => area.rows))
+  var groups = PatchesByCover()
+  for at, rows in row_strips {
+    invariant is_sound(groups, areas)
+    invariant every cell: Cell {
+      if row_strips[..at].any(strip => strip.has(cell.row)) and cover_at(areas, cell).size > 0 {
+        holds(groups, cell)
+      }
+    }
+
+    file_patches(edit groups, areas, rows)
+  }
+
+  prove every cell: Cell { holds(groups, cell) == areas.any(area => area.has(cell)) }
+  groups.map((cover, patches) => Region { cover, patches })
 }
 
 // Returns the region's cells as fewer rectangles, by joining patches that stand on one another.
