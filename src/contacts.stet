@@ -13,6 +13,34 @@ pub fn Contact.is_on_during(self, step: Int) -> Bool {
   @step < step and if @removal is some(removal) { step < removal.step } else { true }
 }
 
+// The history records a removal of this compress at one of the steps in `from..to`.
+pub spec fn is_removed_in(history: [Entry], compress: Compress, from: Int, to: Int) -> Bool {
+  any step, entry in history {
+    from <= step < to and (entry.action == :remove(none) or entry.action == :remove(compress))
+  }
+}
+
+// The contact runs from an application to the first removal after it, and has no end without one.
+pub spec fn is_as_recorded(contact: Contact, history: [Entry]) -> Bool {
+  applied = history.get(contact.step) else return false
+  if applied.action != :apply(contact.compress) { return false }
+  removal = contact.removal
+    else return not is_removed_in(history, contact.compress, contact.step, history.size)
+
+  contact.step < removal.step < history.size
+    and is_removed_in(history, contact.compress, removal.step, removal.step + 1)
+    and not is_removed_in(history, contact.compress, contact.step, removal.step)
+    and removal.contact_time == history[removal.step].time - applied.time
+}
+
+pub spec fn is_pairing(laid: [Contact], history: [Entry]) -> Bool {
+  every contact in laid { is_as_recorded(contact, history) } and every step, entry in history {
+    if entry.action is :apply(_) {
+      any contact in laid { contact.step == step }
+    }
+  }
+}
+
 fn lifts(action: Action, compress: Compress) -> Bool {
   action is :remove(named) and (named is none or named == compress)
 }
@@ -29,8 +57,17 @@ fn removal_after(history: [Entry], applied: Size, compress: Compress) -> Removal
 
 // Returns a contact for each application, in order.
 pub fn pair(history: [Entry]) -> List<Contact> {
+  claim is_pairing(result, history)
+
   var found = List<Contact>()
   for step, entry in history {
+    invariant every contact in found { is_as_recorded(contact, history) }
+    invariant every done in 0..step {
+      if history[done].action is :apply(_) {
+        any contact in found { contact.step == done }
+      }
+    }
+
     :apply(compress) = entry.action else continue
     found.push(Contact { compress, step, removal: removal_after(history, step, compress) })
   }

@@ -116,8 +116,19 @@ fn record(edit found: List<Finding>, step: Size, problem: Problem?) {
   if problem is some(present) { found.push(Finding { step, problem: present }) }
 }
 
+// The contact is flagged if it has no removal, or lasted longer than the lab allows.
+pub spec fn is_contact_judged(contact: Contact, found: [Finding]) -> Bool {
+  removal =
+    contact.removal else return found.has(Finding { step: contact.step, problem: :not_removed })
+  removal.contact_time <= contact.compress.max_contact or any finding in found {
+    finding.step == contact.step and finding.problem is :long_contact(_)
+  }
+}
+
 // `laid` has the contacts that were paired from this history.
 pub fn judge(history: [Entry], laid: [Contact]) -> List<Finding> {
+  claim every contact in laid { is_contact_judged(contact, result) }
+
   var found = List<Finding>()
   for contact in laid {
     record(edit found, contact.step, contact_problem(contact))

@@ -1,6 +1,7 @@
 // Puts the parts together: divides the wall, and gives each region its history and its findings.
 import ./contacts { Contact }
 import ./findings { Finding }
+import ./grid { Cell }
 import ./regions { Region }
 import ./work_log { Entry }
 
@@ -19,7 +20,16 @@ pub fn Dossier.label(self) -> Text {
   if @is_flagged() { "{@number}!" } else { "{@number}" }
 }
 
+// Every compress is paired as the history records, and flagged if it stayed on or was on too long.
+spec fn Dossier.accounts_for_compresses(self) -> Bool {
+  contacts.is_pairing(@contacts, @history)
+    and every contact in @contacts { findings.is_contact_judged(contact, @findings) }
+}
+
 fn dossier_of(entries: [Entry], number: Int, region: Region) -> Dossier {
+  claim result.region == region and result.history == region.cover.map(at => entries[at])
+  claim result.accounts_for_compresses()
+
   history = region.cover.map(at => entries[at])
   laid = contacts.pair(history)
   found = findings.judge(history, laid)
@@ -50,10 +60,52 @@ fn stray_removals(history: [Entry], paired_lines: Set<Int>) -> List<Finding> {
   found
 }
 
+proof fn cover_gives_history(entries: [Entry], cell: Cell, count: Int) {
+  require 0 <= count <= entries.size
+  claim range_list(0, count).filter(at => entries[at].area.has(cell)).map(at => entries[at])
+    == entries[..count].filter(entry => entry.area.has(cell))
+
+  if count > 0 { cover_gives_history(entries, cell, count - 1) }
+}
+
 // The entries have to be in order of time.
 pub fn examine(entries: [Entry]) -> List<Dossier> {
+  // Every treated cell is in exactly one region, and no other cell is in any.
+  claim every cell: Cell {
+    result.any(dossier => dossier.region.has(cell)) == entries.any(entry => entry.area.has(cell))
+  }
+
+  claim every cell: Cell {
+    every j in 0..result.size {
+      every i in 0..j {
+        not (result[i].region.has(cell) and result[j].region.has(cell))
+      }
+    }
+  }
+
+  // A cell's history is just the entries that reached it, so no other removal can end a contact.
+  claim every cell: Cell {
+    every dossier in result {
+      if dossier.region.has(cell) {
+        dossier.history == entries.filter(entry => entry.area.has(cell))
+      }
+    }
+  }
+
+  claim every dossier in result { dossier.accounts_for_compresses() }
+
   divided = regions.divide(entries.map(entry => entry.area))
   var dossiers = List.filled_by(divided.size, i => dossier_of(entries, i + 1, divided[i]))
+  prove every cell: Cell {
+    every dossier in dossiers {
+      if dossier.region.has(cell) {
+        dossier.history == entries.filter(entry => entry.area.has(cell))
+      }
+    }
+  } by {
+    cover_gives_history(entries, cell, entries.size)
+  }
+
   paired_lines = paired_removal_lines(dossiers)
   for edit dossier in dossiers {
     dossier.findings += stray_removals(dossier.history, paired_lines)
