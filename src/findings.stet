@@ -1,5 +1,6 @@
 // Judges one region's history by the lab's limits. Meeting a limit exactly is allowed.
 import ./contacts { Contact }
+import ./harms
 import ./work_log { Action, Entry }
 
 // A time that was on the wrong side of its limit.
@@ -74,6 +75,18 @@ fn overlap_problem(history: [Entry], laid: [Contact], step: Size) -> Problem? {
 
 // The wall starts to dry from a compress only when that's removed.
 fn wettings(history: [Entry], laid: [Contact]) -> List<Wetting> {
+  claim every contact in laid {
+    if contact.removal is some(removal) {
+      result.has(Wetting { step: removal.step, drying_time: contact.compress.drying_time })
+    }
+  }
+
+  claim every step, entry in history {
+    if harms.drying_time_of(entry.action) is some(drying_time) {
+      result.has(Wetting { step, drying_time })
+    }
+  }
+
   var wet = List<Wetting>()
   for contact in laid {
     removal = contact.removal else continue
@@ -99,6 +112,14 @@ table must_wait(earlier: Action, later: Action) -> Bool {
 }
 
 fn drying_problem(history: [Entry], wet: [Wetting], step: Size) -> Problem? {
+  claim every wetting in wet {
+    if history[step].action is :coat(_)
+        and wetting.step < step
+        and history[step].time - history[wetting.step].time < wetting.drying_time {
+      result is some(:too_soon(_, _))
+    }
+  }
+
   entry = history[step]
   still_wet = wet.filter(
     wetting => wetting.step < step
@@ -116,31 +137,45 @@ fn record(edit found: List<Finding>, step: Size, problem: Problem?) {
   if problem is some(present) { found.push(Finding { step, problem: present }) }
 }
 
-// The contact is flagged if it has no removal, or lasted longer than the lab allows.
-pub spec fn is_contact_judged(contact: Contact, found: [Finding]) -> Bool {
-  removal =
-    contact.removal else return found.has(Finding { step: contact.step, problem: :not_removed })
-  removal.contact_time <= contact.compress.max_contact or any finding in found {
-    finding.step == contact.step and finding.problem is :long_contact(_)
+fn judge_compresses(history: [Entry], laid: [Contact]) -> List<Finding> {
+  claim every contact in laid {
+    harms.flags_contact(result, contact) and harms.flags_residue(result, contact, history)
   }
-}
-
-// `laid` has the contacts that were paired from this history.
-pub fn judge(history: [Entry], laid: [Contact]) -> List<Finding> {
-  claim every contact in laid { is_contact_judged(contact, result) }
 
   var found = List<Finding>()
-  for contact in laid {
+  for at, contact in laid {
+    invariant every done in laid[..at] { harms.flags_contact(found, done) }
+    invariant every done in laid[..at] { harms.flags_residue(found, done, history) }
+
     record(edit found, contact.step, contact_problem(contact))
     record(edit found, contact.step, rinse_problem(history, laid, contact))
   }
 
+  found
+}
+
+fn judge_steps(history: [Entry], laid: [Contact]) -> List<Finding> {
+  claim every step in 0..history.size {
+    harms.flags_repeat(result, step, history) and harms.flags_wet_coat(result, step, history, laid)
+  }
+
   wet = wettings(history, laid)
+  var found = List<Finding>()
   for step in 0..history.size {
+    invariant every done in 0..step { harms.flags_repeat(found, done, history) }
+    invariant every done in 0..step { harms.flags_wet_coat(found, done, history, laid) }
+
     record(edit found, step, repeat_problem(history, step))
     record(edit found, step, overlap_problem(history, laid, step))
     record(edit found, step, drying_problem(history, wet, step))
   }
 
   found
+}
+
+// `laid` has the contacts that were paired from this history.
+pub fn judge(history: [Entry], laid: [Contact]) -> List<Finding> {
+  claim harms.flags_all(result, history, laid)
+
+  judge_compresses(history, laid) + judge_steps(history, laid)
 }

@@ -2,6 +2,7 @@
 import ./contacts { Contact }
 import ./findings { Finding }
 import ./grid { Cell }
+import ./harms
 import ./regions { Region }
 import ./work_log { Entry }
 
@@ -20,15 +21,14 @@ pub fn Dossier.label(self) -> Text {
   if @is_flagged() { "{@number}!" } else { "{@number}" }
 }
 
-// Every compress is paired as the history records, and flagged if it stayed on or was on too long.
-spec fn Dossier.accounts_for_compresses(self) -> Bool {
-  contacts.is_pairing(@contacts, @history)
-    and every contact in @contacts { findings.is_contact_judged(contact, @findings) }
+// Every compress is paired as the history records, and no harm goes unflagged.
+spec fn Dossier.is_complete(self) -> Bool {
+  contacts.is_pairing(@contacts, @history) and harms.flags_all(@findings, @history, @contacts)
 }
 
 fn dossier_of(entries: [Entry], number: Int, region: Region) -> Dossier {
   claim result.region == region and result.history == region.cover.map(at => entries[at])
-  claim result.accounts_for_compresses()
+  claim result.is_complete()
 
   history = region.cover.map(at => entries[at])
   laid = contacts.pair(history)
@@ -92,7 +92,7 @@ pub fn examine(entries: [Entry]) -> List<Dossier> {
     }
   }
 
-  claim every dossier in result { dossier.accounts_for_compresses() }
+  claim every dossier in result { dossier.is_complete() }
 
   divided = regions.divide(entries.map(entry => entry.area))
   var dossiers = List.filled_by(divided.size, i => dossier_of(entries, i + 1, divided[i]))
