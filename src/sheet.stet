@@ -48,9 +48,25 @@ fn parse_row(line: Int, columns: [Text], cells: [Text]) -> Row {
   row
 }
 
+// In prose a separator is followed by a space, and a decimal comma by a digit.
+fn looks_like_row(line: Str, separator: csv.Separator) -> Bool {
+  parts = line.split(separator).list()
+  parts[1..].count(part => part.is_empty() or part[0].is_letter()) >= 2
+}
+
+// Two ditto marks are valid CSV for one long cell, which would silently hide the rows between them.
+fn swallows_row(cell: Str, separator: csv.Separator) -> Bool {
+  (_, some(later_lines)) = cell.cut('\n') else return false
+  later_lines.lines().any(line => looks_like_row(line, separator))
+}
+
 // Returns the trimmed cells of the next row that isn't blank.
-fn next_cells(edit reader: csv.Reader) -> List<Text>? {
+fn next_cells(edit reader: csv.Reader, separator: csv.Separator) -> List<Text>? {
   while reader.next() {
+    if reader.row.any(cell => swallows_row(cell, separator)) {
+      fail BadRow { message: "a quoted cell runs on into what looks like another row" }
+    }
+
     cells = reader.row.map(cell => copy unicode.trim(cell))
     if cells.any(cell => not cell.is_empty()) { return cells }
   }
@@ -60,10 +76,11 @@ fn next_cells(edit reader: csv.Reader) -> List<Text>? {
 
 // Passes `handle` each row below the header, and then fails if anything was wrong.
 pub fn each_row(text: Str, required: [Str], handle: fn(Row) fails BadRow) fails BadSheet {
-  var reader = csv.reader(text, csv.guess_separator(text)), mistakes = List<Mistake>()
+  separator = csv.guess_separator(text)
+  var reader = csv.reader(text, separator), mistakes = List<Mistake>()
   {
-    columns = parse_header(next_cells(edit reader) else [], required)
-    while next_cells(edit reader) is some(cells) {
+    columns = parse_header(next_cells(edit reader, separator) else [], required)
+    while next_cells(edit reader, separator) is some(cells) {
       handle(parse_row(reader.line, columns, cells)) catch bad {
         mistakes.push(Mistake { line: reader.line, message: bad.message })
       }

@@ -56,3 +56,12 @@ test "a row that can't be understood is refused" {
   )
   expect mistakes_in("2026-05-04 09:00,{cells}") == [message]
 }
+
+test "ditto marks can't hide a line" {
+  expect mistakes_in("2026-05-04 09:00,rinse,A1,,\"\n2026-05-04 09:10,apply,A1,salt,\"")
+    == ["a quoted cell runs on into what looks like another row"]
+}
+
+test "a note may have several lines, with commas" {
+  expect day_of(["09:00,rinse,A1,,\"sky\nhalo, robe, hand: 0,5 l and 1,5 l\""]).size == 1
+}
