@@ -19,3 +19,18 @@
 6. No line is dropped or guessed at. If one can't be understood, there's no report.
 
 ## Other rules
+- Cells have the same history if the same lines of the log cover them. So a region may be in several
+  pieces, and two lines that say the same thing side by side make two regions.
+- Regions are numbered from the top left, so their numbers can change when the log grows.
+- A line that's repeated counts as work that was repeated.
+- Today's date plays no part. A compress that's still on, or a rinse that isn't due yet, is flagged.
+- A compress with no removal isn't also flagged for long contact or a missed rinse.
+- A rinse doesn't count where any compress is still lying, though it does need its drying time.
+- Any rinse material rinses off any compress, and one rinse serves all that were removed before it.
+- A later step never shortens an earlier one's drying time. The report names the last to dry.
+- A removal that lifts nothing in a region is still part of its history, but doesn't wet it.
+- Headings, actions, kinds, materials and cell names ignore case. Blank rows and other columns are
+  ignored, and a row may leave off its last cells.
+- A limit that doesn't apply to its kind of material is refused.
+- A quoted cell is refused if one of its later lines looks like a row, as happens with ditto marks.
+- The map is trimmed to what was treated. Histories are never wrapped to the page's width.
