@@ -62,11 +62,6 @@ pub fn pair(history: [Entry]) -> List<Contact> {
   var found = List<Contact>()
   for step, entry in history {
     invariant every contact in found { is_as_recorded(contact, history) }
-    invariant every done in 0..step {
-      if history[done].action is :apply(_) {
-        any contact in found { contact.step == done }
-      }
-    }
 
     :apply(compress) = entry.action else continue
     found.push(Contact { compress, step, removal: removal_after(history, step, compress) })

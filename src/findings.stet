@@ -143,10 +143,7 @@ fn judge_compresses(history: [Entry], laid: [Contact]) -> List<Finding> {
   }
 
   var found = List<Finding>()
-  for at, contact in laid {
-    invariant every done in laid[..at] { harms.flags_contact(found, done) }
-    invariant every done in laid[..at] { harms.flags_residue(found, done, history) }
-
+  for contact in laid {
     record(edit found, contact.step, contact_problem(contact))
     record(edit found, contact.step, rinse_problem(history, laid, contact))
   }

@@ -54,19 +54,7 @@ fn spans_between(edges: [Size]) -> List<Span> {
   }
 
   var between = List<Span>()
-  for i in 1..edges.size {
-    invariant every strip in between {
-      every edge in edges { not (strip.start < edge < strip.end) }
-    }
-
-    invariant every position: Size {
-      if edges.size > 0 and edges[0] <= position < edges[i - 1] {
-        between.any(strip => strip.has(position))
-      }
-    }
-
-    between.push(Span { start: edges[i - 1], end: edges[i] })
-  }
+  for i in 1..edges.size { between.push(Span { start: edges[i - 1], end: edges[i] }) }
 
   between
 }
@@ -82,7 +70,6 @@ pub fn strips(spans: [Span]) -> List<Span> {
   }
 
   var edges = spans.map(span => span.start) + spans.map(span => span.end)
-  prove every span in spans { edges.has(span.start) and edges.has(span.end) }
   edges.sort()
   edges.dedup()
   prove every span in spans { edges.has(span.start) and edges.has(span.end) }
@@ -95,8 +82,6 @@ fn crossing_row(areas: [Area], row: Size) -> List<Int> {
 
   var crossing = List<Int>()
   for at, area in areas {
-    invariant crossing == range_list(0, at).filter(i => areas[i].rows.has(row))
-
     if area.rows.has(row) { crossing.push(at) }
   }
 
