@@ -103,7 +103,8 @@ in src/survey.stet):
 
 The rest is only tested. A separate model replays generated logs one cell at a time, to check the
 order of entries, the other flags, that a rinse over a compress doesn't count, and that nothing is
-flagged without cause. Reading the files, the map and the report's words have tests of their own.
+flagged without cause. Reading the files, which cells an area names, the map and the report's words
+have tests of their own.
 
 A log of 20,000 heavily overlapping lines took about a second and 250 MB, and one of 100,000 took
 five seconds and 1 GB.

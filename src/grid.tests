@@ -29,3 +29,9 @@ test "areas overlap if they share a cell" (a: Corners, b: Corners) {
   (first, second) = (a.area(), b.area())
   expect first.overlaps(second) == wall_cells().any(cell => first.has(cell) and second.has(cell))
 }
+
+// The claims about regions are stated in terms of `has`, so they can't catch a slip in it.
+test "an area has the cells between its corners, and no others" {
+  inside = wall_cells().filter(cell => helpers.area_named("B2:C4").has(cell))
+  expect inside.map(cell => cell.name()) == ["B2", "C2", "B3", "C3", "B4", "C4"]
+}
