@@ -32,5 +32,8 @@
 - Headings, actions, kinds, materials and cell names ignore case. Blank rows and other columns are
   ignored, and a row may leave off its last cells.
 - A limit that doesn't apply to its kind of material is refused.
-- A quoted cell is refused if one of its later lines looks like a row, as happens with ditto marks.
+- A quoted cell may have several lines, but is refused if it could be hiding a row: if both of its
+  quotes stand alone, as ditto marks do, or it joins on a line that looks like another row. Such a
+  line has two of a time, an action and an area as cells (in the limits, a kind and a duration), or
+  has several separators with no space after them.
 - The map is trimmed to what was treated. Histories are never wrapped to the page's width.

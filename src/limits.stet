@@ -97,6 +97,11 @@ fn Limits.add_row(edit self, row: Row) {
   }
 }
 
+fn could_be_material(cells: [Str]) -> Bool {
+  cells.any(cell => Kind.from_name(cell.lower_ascii()) is not none)
+    and cells.any(cell => time.parse_duration(cell) is not none)
+}
+
 pub fn parse(text: Str) -> Limits {
   var lab = Limits {
     compresses: Shelf { kind: :compress },
@@ -104,6 +109,6 @@ pub fn parse(text: Str) -> Limits {
     coats: Shelf { kind: :coat },
   }
 
-  sheet.each_row(text, required_columns, row => lab.add_row(row))
+  sheet.each_row(text, required_columns, could_be_material, row => lab.add_row(row))
   lab
 }

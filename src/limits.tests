@@ -46,3 +46,9 @@ test "a limit is never guessed" {
   )
   expect mistakes_in(row) == [message]
 }
+
+test "quotes can't hide a material" {
+  (opening, closing) = each((`"`, `"`), (`"new`, `3"`))
+  text = "material,kind,drying_time,note\nlime, coat, 1d,{opening}\nwax, coat, 2d,{closing}"
+  expect parse(text) fails bad and bad.mistakes.map(mistake => mistake.line) == [2]
+}

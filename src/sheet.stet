@@ -54,16 +54,43 @@ fn looks_like_row(line: Str, separator: csv.Separator) -> Bool {
   parts[1..].count(part => part.is_empty() or part[0].is_letter()) >= 2
 }
 
-// Two ditto marks are valid CSV for one long cell, which would silently hide the rows between them.
-fn swallows_row(cell: Str, separator: csv.Separator) -> Bool {
-  (_, some(later_lines)) = cell.cut('\n') else return false
-  later_lines.lines().any(line => looks_like_row(line, separator))
+// Two ditto marks are valid CSV for one long cell. Each stands alone, between separators.
+fn is_between_dittos(cell: Str, separator: csv.Separator) -> Bool {
+  after_opening = cell.cut('\n').0.cut(separator).0
+  before_closing = cell.split('\n').last()?.split(separator).last() else ""
+  after_opening.is_blank() and before_closing.is_blank()
 }
 
-// Returns the trimmed cells of the next row that isn't blank.
-fn next_cells(edit reader: csv.Reader, separator: csv.Separator) -> List<Text>? {
+fn swallows_row(cell: Str, separator: csv.Separator) -> Bool {
+  (_, some(later_lines)) = cell.cut('\n') else return false
+  is_between_dittos(cell, separator)
+    or later_lines.lines().any(line => looks_like_row(line, separator))
+}
+
+// Stray quotes join lines into one record, which would silently hide all but one of their rows. So
+// this also reads each line as if it had no quotes, and counts the rows that it then finds.
+fn hides_row(
+  record: [Text],
+  separator: csv.Separator,
+  own_rows: Int,
+  could_be_row: fn([Str]) -> Bool,
+) -> Bool {
+  if not record.any(cell => cell.has('\n')) { return false }
+  row_count = record.join("{Char(separator)}")
+    .lines()
+    .count(line => could_be_row(line.split(separator).map(cell => unicode.trim(cell))))
+  row_count > own_rows or record.any(cell => swallows_row(cell, separator))
+}
+
+// Returns the trimmed cells of the next record that isn't blank. A header has no rows of its own.
+fn next_cells(
+  edit reader: csv.Reader,
+  separator: csv.Separator,
+  own_rows: Int,
+  could_be_row: fn([Str]) -> Bool,
+) -> List<Text>? {
   while reader.next() {
-    if reader.row.any(cell => swallows_row(cell, separator)) {
+    if hides_row(reader.row, separator, own_rows, could_be_row) {
       fail BadRow { message: "a quoted cell runs on into what looks like another row" }
     }
 
@@ -74,13 +101,20 @@ fn next_cells(edit reader: csv.Reader, separator: csv.Separator) -> List<Text>? 
   none
 }
 
-// Passes `handle` each row below the header, and then fails if anything was wrong.
-pub fn each_row(text: Str, required: [Str], handle: fn(Row) fails BadRow) fails BadSheet {
+// Passes `handle` each row below the header, and then fails if anything was wrong. `could_be_row`
+// says whether some cells, in whatever columns, seem to have been meant as a row.
+pub fn each_row(
+  text: Str,
+  required: [Str],
+  could_be_row: fn([Str]) -> Bool,
+  handle: fn(Row) fails BadRow,
+) fails BadSheet {
   separator = csv.guess_separator(text)
   var reader = csv.reader(text, separator), mistakes = List<Mistake>()
   {
-    columns = parse_header(next_cells(edit reader, separator) else [], required)
-    while next_cells(edit reader, separator) is some(cells) {
+    headings = next_cells(edit reader, separator, own_rows: 0, could_be_row) else []
+    columns = parse_header(headings, required)
+    while next_cells(edit reader, separator, own_rows: 1, could_be_row) is some(cells) {
       handle(parse_row(reader.line, columns, cells)) catch bad {
         mistakes.push(Mistake { line: reader.line, message: bad.message })
       }

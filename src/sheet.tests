@@ -1,9 +1,14 @@
 // Returns each row that was read, or else each mistake.
 fn read_names(text: Str) -> List<Text> {
   var rows = List<Text>()
-  each_row(text, ["first_name", "age"], row => {
-    rows.push("{row.line} {row.required("first_name")} {row.get("age") else "-"}")
-  }) catch bad {
+  each_row(
+    text,
+    ["first_name", "age"],
+    _ => false,
+    row => {
+      rows.push("{row.line} {row.required("first_name")} {row.get("age") else "-"}")
+    },
+  ) catch bad {
     return bad.mistakes.map(mistake => "line {mistake.line}: {mistake.message}")
   }
 

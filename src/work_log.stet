@@ -58,10 +58,18 @@ fn parse_action(row: Row, lab: Limits) -> Action {
   }
 }
 
+// Two of a time, an action and an area are enough, since the third may be mistyped.
+fn could_be_entry(cells: [Str]) -> Bool {
+  has_time = cells.any(cell => time_patterns.any(pattern => zone.parse(pattern, cell) is not none))
+  has_action = cells.any(cell => cell.lower_ascii() is "apply" | "remove" | "rinse" | "coat")
+  has_area = cells.any(cell => Area.parse(cell) is not none)
+  Int(has_time) + Int(has_action) + Int(has_area) >= 2
+}
+
 // Returns the entries in order of time. Those with the same time keep the order of their lines.
 pub fn parse(text: Str, lab: Limits) -> List<Entry> {
   var entries = List<Entry>(), log_has_offsets: Bool? = none
-  sheet.each_row(text, required_columns, row => {
+  sheet.each_row(text, required_columns, could_be_entry, row => {
     written_time = row.required("time").words().list().join(" ")
     parsed = parse_time(written_time)
     has_offset = parsed.offset is not none
