@@ -109,6 +109,6 @@ pub fn parse(text: Str) -> Limits {
     coats: Shelf { kind: :coat },
   }
 
-  sheet.each_row(text, required_columns, could_be_material, row => lab.add_row(row))
+  _ = sheet.map_rows(text, required_columns, could_be_material, row => lab.add_row(row))
   lab
 }

@@ -76,10 +76,32 @@ fn hides_row(
   could_be_row: fn([Str]) -> Bool,
 ) -> Bool {
   if not record.any(cell => cell.has('\n')) { return false }
-  row_count = record.join("{Char(separator)}")
+  rows_found = record.join("{Char(separator)}")
     .lines()
     .count(line => could_be_row(line.split(separator).map(cell => unicode.trim(cell))))
-  row_count > own_rows or record.any(cell => swallows_row(cell, separator))
+  rows_found > own_rows or record.any(cell => swallows_row(cell, separator))
+}
+
+spec fn is_filled(record: [List<u8>]) -> Bool {
+  any cell in record {
+    any code in utf8_chars(cell) { not is_blank_char(code) }
+  }
+}
+
+spec fn filled_count(records: [List<List<u8>>]) -> Int {
+  claim result >= 0
+
+  if records.size == 0 { 0 } else { Int(is_filled(records[0])) + filled_count(records[1..]) }
+}
+
+spec fn unread_count(reader: csv.Reader) -> Int {
+  filled_count(csv.table_of(reader.remaining(), reader.separator_byte()))
+}
+
+// How many rows a file has below its header, by the rules of CSV, apart from blank ones.
+pub spec fn row_count(text: Str) -> Int {
+  records = csv.table_of(csv.without_bom(text, true), csv.guess_separator(text))
+  max(filled_count(records) - 1, 0)
 }
 
 // Returns the trimmed cells of the next record that isn't blank. A header has no rows of its own.
@@ -89,33 +111,49 @@ fn next_cells(
   own_rows: Int,
   could_be_row: fn([Str]) -> Bool,
 ) -> List<Text>? {
+  proved require not reader.is_exact()
+  claim not reader.is_exact()
+  claim if succeeds {
+    unread_count(reader) + Int(result is not none) == unread_count(old reader)
+  }
+
+  claim if succeeds and result is none { unread_count(reader) == 0 }
+
   while reader.next() {
+    invariant not reader.is_exact() and unread_count(reader) == unread_count(old reader)
+
     if hides_row(reader.row, separator, own_rows, could_be_row) {
       fail BadRow { message: "a quoted cell runs on into what looks like another row" }
     }
 
-    cells = reader.row.map(cell => copy unicode.trim(cell))
-    if cells.any(cell => not cell.is_empty()) { return cells }
+    if reader.row.any(cell => not cell.is_blank()) {
+      return reader.row.map(cell => copy unicode.trim(cell))
+    }
   }
 
   none
 }
 
-// Passes `handle` each row below the header, and then fails if anything was wrong. `could_be_row`
-// says whether some cells, in whatever columns, seem to have been meant as a row.
-pub fn each_row(
+// Parses each row below the header, and then fails if anything was wrong. `could_be_row` says
+// whether some cells, in whatever columns, seem to have been meant as a row.
+pub fn map_rows<T: Owned>(
   text: Str,
   required: [Str],
   could_be_row: fn([Str]) -> Bool,
-  handle: fn(Row) fails BadRow,
-) fails BadSheet {
+  parse: fn(Row) -> T fails BadRow,
+) -> List<T> fails BadSheet {
+  claim if succeeds { result.size == row_count(text) }
+
   separator = csv.guess_separator(text)
-  var reader = csv.reader(text, separator), mistakes = List<Mistake>()
+  var reader = csv.reader(text, separator), parsed = List<T>(), mistakes = List<Mistake>()
   {
     headings = next_cells(edit reader, separator, own_rows: 0, could_be_row) else []
     columns = parse_header(headings, required)
     while next_cells(edit reader, separator, own_rows: 1, could_be_row) is some(cells) {
-      handle(parse_row(reader.line, columns, cells)) catch bad {
+      invariant not reader.is_exact()
+      invariant parsed.size + mistakes.size + unread_count(reader) == row_count(text)
+
+      parsed.push(parse(parse_row(reader.line, columns, cells))) catch bad {
         mistakes.push(Mistake { line: reader.line, message: bad.message })
       }
     }
@@ -128,4 +166,5 @@ pub fn each_row(
   }
 
   if not mistakes.is_empty() { fail BadSheet { mistakes } }
+  parsed
 }

@@ -1,18 +1,12 @@
+fn describe(row: Row) -> Text {
+  "{row.line} {row.required("first_name")} {row.get("age") else "-"}"
+}
+
 // Returns each row that was read, or else each mistake.
 fn read_names(text: Str) -> List<Text> {
-  var rows = List<Text>()
-  each_row(
-    text,
-    ["first_name", "age"],
-    _ => false,
-    row => {
-      rows.push("{row.line} {row.required("first_name")} {row.get("age") else "-"}")
-    },
-  ) catch bad {
-    return bad.mistakes.map(mistake => "line {mistake.line}: {mistake.message}")
+  map_rows(text, ["first_name", "age"], _ => false, describe) catch bad {
+    bad.mistakes.map(mistake => "line {mistake.line}: {mistake.message}")
   }
-
-  rows
 }
 
 test "a sheet is read as people and spreadsheets write it" {

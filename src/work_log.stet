@@ -68,8 +68,11 @@ fn could_be_entry(cells: [Str]) -> Bool {
 
 // Returns the entries in order of time. Those with the same time keep the order of their lines.
 pub fn parse(text: Str, lab: Limits) -> List<Entry> {
-  var entries = List<Entry>(), log_has_offsets: Bool? = none
-  sheet.each_row(text, required_columns, could_be_entry, row => {
+  // No row is dropped: there's an entry for each, or else the log is refused.
+  claim if succeeds { result.size == sheet.row_count(text) }
+
+  var log_has_offsets: Bool? = none
+  var entries = sheet.map_rows(text, required_columns, could_be_entry, row => {
     written_time = row.required("time").words().list().join(" ")
     parsed = parse_time(written_time)
     has_offset = parsed.offset is not none
@@ -78,14 +81,14 @@ pub fn parse(text: Str, lab: Limits) -> List<Entry> {
     }
 
     log_has_offsets = has_offset
-    entries.push(Entry {
+    Entry {
       line: row.line,
       time: moment_of(parsed),
       written_time,
       action: parse_action(row, lab),
       area: parse_area(row.required("area")),
       note: row.get("note"),
-    })
+    }
   })
 
   entries.sort_by(entry => entry.time)
