@@ -163,7 +163,7 @@ type PatchesByCover = Map<Cover, List<Area>>
 
 spec fn is_sound(groups: PatchesByCover, areas: [Area]) -> Bool {
   every cover, patches in groups {
-    every patch in patches { is_cover_of(cover, patch, areas) }
+    patches.size > 0 and every patch in patches { is_cover_of(cover, patch, areas) }
   }
 }
 
@@ -199,6 +199,8 @@ pub fn divide(areas: [Area]) -> List<Region> {
   claim every cell: Cell {
     result.any(region => region.has(cell)) == areas.any(area => area.has(cell))
   }
+
+  claim every region in result { region.patches.size > 0 }
 
   // A region's cover is that of each of its cells.
   claim every cell: Cell {

@@ -26,6 +26,12 @@ spec fn Dossier.is_complete(self) -> Bool {
   contacts.is_pairing(@contacts, @history) and harms.flags_all(@findings, @history, @contacts)
 }
 
+spec fn Dossier.runs_forward(self) -> Bool {
+  work_log.is_in_order(@history) and every contact in @contacts {
+    if contact.removal is some(removal) { removal.contact_time >= 0s }
+  }
+}
+
 fn dossier_of(entries: [Entry], number: Int, region: Region) -> Dossier {
   claim result.region == region and result.history == region.cover.map(at => entries[at])
   claim result.is_complete()
@@ -68,8 +74,9 @@ proof fn cover_gives_history(entries: [Entry], cell: Cell, count: Int) {
   if count > 0 { cover_gives_history(entries, cell, count - 1) }
 }
 
-// The entries have to be in order of time.
 pub fn examine(entries: [Entry]) -> List<Dossier> {
+  proved require work_log.is_in_order(entries)
+
   // Every treated cell is in exactly one region, and no other cell is in any.
   claim every cell: Cell {
     result.any(dossier => dossier.region.has(cell)) == entries.any(entry => entry.area.has(cell))
@@ -83,6 +90,9 @@ pub fn examine(entries: [Entry]) -> List<Dossier> {
     }
   }
 
+  // No region is empty, so what's claimed of each cell is true of all the regions.
+  claim every dossier in result { dossier.region.patches.size > 0 }
+
   // A cell's history is just the entries that reached it, so no other removal can end a contact.
   claim every cell: Cell {
     every dossier in result {
@@ -93,6 +103,13 @@ pub fn examine(entries: [Entry]) -> List<Dossier> {
   }
 
   claim every dossier in result { dossier.is_complete() }
+
+  // Time never runs backward in a history, so no contact time is negative.
+  claim every cell: Cell {
+    every dossier in result {
+      if dossier.region.has(cell) { dossier.runs_forward() }
+    }
+  }
 
   divided = regions.divide(entries.map(entry => entry.area))
   var dossiers = List.filled_by(divided.size, i => dossier_of(entries, i + 1, divided[i]))

@@ -66,10 +66,20 @@ fn could_be_entry(cells: [Str]) -> Bool {
   Int(has_time) + Int(has_action) + Int(has_area) >= 2
 }
 
-// Returns the entries in order of time. Those with the same time keep the order of their lines.
+// The entries are in order of time, and those with the same time are in the order of their lines.
+pub spec fn is_in_order(entries: [Entry]) -> Bool {
+  every j, later in entries {
+    every i in 0..j {
+      entries[i].time < later.time
+        or (entries[i].time == later.time and entries[i].line <= later.line)
+    }
+  }
+}
+
 pub fn parse(text: Str, lab: Limits) -> List<Entry> {
   // No row is dropped: there's an entry for each, or else the log is refused.
   claim if succeeds { result.size == sheet.row_count(text) }
+  claim if succeeds { is_in_order(result) }
 
   var log_has_offsets: Bool? = none
   var entries = sheet.map_rows(text, required_columns, could_be_entry, row => {
@@ -91,6 +101,6 @@ pub fn parse(text: Str, lab: Limits) -> List<Entry> {
     }
   })
 
-  entries.sort_by(entry => entry.time)
+  entries.sort_by(entry => (entry.time, entry.line))
   entries
 }
