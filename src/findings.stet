@@ -113,8 +113,8 @@ table must_wait(earlier: Action, later: Action) -> Bool {
 
 fn drying_problem(history: [Entry], wet: [Wetting], step: Size) -> Problem? {
   claim every wetting in wet {
-    if history[step].action is :coat(_)
-        and wetting.step < step
+    if wetting.step < step
+        and must_wait(history[wetting.step].action, history[step].action)
         and history[step].time - history[wetting.step].time < wetting.drying_time {
       result is some(:too_soon(_, _))
     }
@@ -139,7 +139,7 @@ fn record(edit found: List<Finding>, step: Size, problem: Problem?) {
 
 fn judge_compresses(history: [Entry], laid: [Contact]) -> List<Finding> {
   claim every contact in laid {
-    harms.flags_contact(result, contact) and harms.flags_residue(result, contact, history)
+    harms.flags_contact(result, contact) and harms.flags_residue(result, contact, history, laid)
   }
 
   var found = List<Finding>()
@@ -152,15 +152,15 @@ fn judge_compresses(history: [Entry], laid: [Contact]) -> List<Finding> {
 }
 
 fn judge_steps(history: [Entry], laid: [Contact]) -> List<Finding> {
-  claim every step in 0..history.size {
-    harms.flags_repeat(result, step, history) and harms.flags_wet_coat(result, step, history, laid)
-  }
+  claim every step in 0..history.size { harms.flags_step(result, step, history, laid) }
 
   wet = wettings(history, laid)
   var found = List<Finding>()
   for step in 0..history.size {
     invariant every done in 0..step { harms.flags_repeat(found, done, history) }
     invariant every done in 0..step { harms.flags_wet_coat(found, done, history, laid) }
+    invariant every done in 0..step { harms.flags_wetted_coat(found, done, history) }
+    invariant every done in 0..step { harms.flags_overlap(found, done, history, laid) }
 
     record(edit found, step, repeat_problem(history, step))
     record(edit found, step, overlap_problem(history, laid, step))
