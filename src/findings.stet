@@ -1,5 +1,6 @@
 // Judges one region's history by the lab's limits. Meeting a limit exactly is allowed.
 import ./contacts { Contact }
+import ./grounds
 import ./harms
 import ./work_log { Action, Entry }
 
@@ -39,9 +40,13 @@ pub fn is_covered(laid: [Contact], step: Int) -> Bool {
 }
 
 fn rinse_problem(history: [Entry], laid: [Contact], contact: Contact) -> Problem? {
+  claim if result is some(problem) { grounds.shows_residue(problem, contact, history, laid) }
+
   limit = try contact.compress.rinse_within
   removal = try contact.removal
   for step in removal.step + 1..history.size {
+    invariant grounds.is_left_alone(removal.step, step, history, laid)
+
     if history[step].action is :coat(_) { return :coated_unrinsed(step) }
     if history[step].action is :rinse(_) and not is_covered(laid, step) {
       actual = history[step].time - history[removal.step].time
@@ -73,24 +78,29 @@ fn overlap_problem(history: [Entry], laid: [Contact], step: Size) -> Problem? {
   }
 }
 
+spec fn are_wettings(wet: [Wetting], history: [Entry], laid: [Contact]) -> Bool {
+  every step: Size {
+    every drying_time: Duration {
+      grounds.is_wetting(drying_time, step, history, laid) == wet.has(Wetting { step, drying_time })
+    }
+  }
+}
+
 // The wall starts to dry from a compress only when that's removed.
 fn wettings(history: [Entry], laid: [Contact]) -> List<Wetting> {
-  claim every contact in laid {
-    if contact.removal is some(removal) {
-      result.has(Wetting { step: removal.step, drying_time: contact.compress.drying_time })
-    }
-  }
-
-  claim every step, entry in history {
-    if harms.drying_time_of(entry.action) is some(drying_time) {
-      result.has(Wetting { step, drying_time })
-    }
-  }
+  proved require contacts.is_pairing(laid, history)
+  claim are_wettings(result, history, laid)
 
   var wet = List<Wetting>()
   for contact in laid {
     removal = contact.removal else continue
     wet.push(Wetting { step: removal.step, drying_time: contact.compress.drying_time })
+  }
+
+  prove every contact in laid {
+    if contact.removal is some(removal) {
+      wet.has(Wetting { step: removal.step, drying_time: contact.compress.drying_time })
+    }
   }
 
   for step, entry in history {
@@ -99,6 +109,22 @@ fn wettings(history: [Entry], laid: [Contact]) -> List<Wetting> {
       :coat(coat) => wet.push(Wetting { step, drying_time: coat.drying_time })
       :apply(_) | :remove(_) => {}
     }
+  }
+
+  prove every contact in laid {
+    if contact.removal is some(removal) {
+      wet.has(Wetting { step: removal.step, drying_time: contact.compress.drying_time })
+    }
+  }
+
+  prove every step, entry in history {
+    if harms.drying_time_of(entry.action) is some(drying_time) {
+      wet.has(Wetting { step, drying_time })
+    }
+  }
+
+  prove every wetting in wet {
+    grounds.is_wetting(wetting.drying_time, wetting.step, history, laid)
   }
 
   wet
@@ -120,6 +146,13 @@ fn drying_problem(history: [Entry], wet: [Wetting], step: Size) -> Problem? {
     }
   }
 
+  claim every laid: List<Contact> {
+    if are_wettings(wet, history, laid) and result is some(problem) {
+      problem is :too_soon(earlier, breach)
+        and grounds.shows_haste(breach, earlier, step, history, laid)
+    }
+  }
+
   entry = history[step]
   still_wet = wet.filter(
     wetting => wetting.step < step
@@ -128,7 +161,8 @@ fn drying_problem(history: [Entry], wet: [Wetting], step: Size) -> Problem? {
   )
 
   // The last to dry is the one that says when the work could have been done.
-  slowest = try still_wet.max_by(wetting => history[wetting.step].time + wetting.drying_time)
+  slowest =
+    try still_wet.max_by(wetting => wetting.drying_time - (entry.time - history[wetting.step].time))
   actual = entry.time - history[slowest.step].time
   :too_soon(slowest.step, Breach { actual, limit: slowest.drying_time })
 }
@@ -138,12 +172,18 @@ fn record(edit found: List<Finding>, step: Size, problem: Problem?) {
 }
 
 fn judge_compresses(history: [Entry], laid: [Contact]) -> List<Finding> {
+  proved require contacts.is_pairing(laid, history)
+  claim grounds.shows_all(result, history, laid)
   claim every contact in laid {
     harms.flags_contact(result, contact) and harms.flags_residue(result, contact, history, laid)
   }
 
   var found = List<Finding>()
-  for contact in laid {
+  for at, contact in laid {
+    invariant every done in laid[..at] { harms.flags_contact(found, done) }
+    invariant every done in laid[..at] { harms.flags_residue(found, done, history, laid) }
+    invariant grounds.shows_all(found, history, laid)
+
     record(edit found, contact.step, contact_problem(contact))
     record(edit found, contact.step, rinse_problem(history, laid, contact))
   }
@@ -152,11 +192,14 @@ fn judge_compresses(history: [Entry], laid: [Contact]) -> List<Finding> {
 }
 
 fn judge_steps(history: [Entry], laid: [Contact]) -> List<Finding> {
+  proved require contacts.is_pairing(laid, history)
+  claim grounds.shows_all(result, history, laid)
   claim every step in 0..history.size { harms.flags_step(result, step, history, laid) }
 
   wet = wettings(history, laid)
   var found = List<Finding>()
   for step in 0..history.size {
+    invariant grounds.shows_all(found, history, laid)
     invariant every done in 0..step { harms.flags_repeat(found, done, history) }
     invariant every done in 0..step { harms.flags_wet_coat(found, done, history, laid) }
     invariant every done in 0..step { harms.flags_wetted_coat(found, done, history) }
@@ -170,8 +213,9 @@ fn judge_steps(history: [Entry], laid: [Contact]) -> List<Finding> {
   found
 }
 
-// `laid` has the contacts that were paired from this history.
 pub fn judge(history: [Entry], laid: [Contact]) -> List<Finding> {
+  proved require contacts.is_pairing(laid, history)
+  claim grounds.shows_all(result, history, laid)
   claim harms.flags_all(result, history, laid)
 
   judge_compresses(history, laid) + judge_steps(history, laid)

@@ -2,6 +2,7 @@
 import ./contacts { Contact }
 import ./findings { Finding }
 import ./grid { Cell }
+import ./grounds
 import ./harms
 import ./regions { Region }
 import ./work_log { Entry }
@@ -32,9 +33,41 @@ spec fn Dossier.runs_forward(self) -> Bool {
   }
 }
 
+// The removal on this line of the log ends a contact in some region.
+spec fn lifts_anything(line: Int, wall: [Dossier]) -> Bool {
+  any dossier in wall {
+    any contact in dossier.contacts {
+      contact.removal is some(removal) and dossier.history.get(removal.step)?.line == line
+    }
+  }
+}
+
+spec fn Dossier.is_stray(self, step: Int, wall: [Dossier]) -> Bool {
+  @history.get(step) is some(entry)
+    and entry.action is :remove(_)
+    and not lifts_anything(entry.line, wall)
+}
+
+spec fn Dossier.flags_strays(self, wall: [Dossier]) -> Bool {
+  every step in 0..@history.size {
+    if @is_stray(step, wall) { @findings.has(Finding { step, problem: :stray_removal }) }
+  }
+}
+
+spec fn Dossier.is_truthful(self, wall: [Dossier]) -> Bool {
+  every finding in @findings {
+    if finding.problem is :stray_removal {
+      @is_stray(finding.step, wall)
+    } else {
+      grounds.shows(finding.problem, finding.step, @history, @contacts)
+    }
+  }
+}
+
 fn dossier_of(entries: [Entry], number: Int, region: Region) -> Dossier {
   claim result.region == region and result.history == region.cover.map(at => entries[at])
   claim result.is_complete()
+  claim grounds.shows_all(result.findings, result.history, result.contacts)
 
   history = region.cover.map(at => entries[at])
   laid = contacts.pair(history)
@@ -43,6 +76,8 @@ fn dossier_of(entries: [Entry], number: Int, region: Region) -> Dossier {
 }
 
 fn paired_removal_lines(dossiers: [Dossier]) -> Set<Int> {
+  claim every line: Int { result.has(line) == lifts_anything(line, dossiers) }
+
   var lines = Set<Int>()
   for dossier in dossiers {
     for contact in dossier.contacts {
@@ -56,6 +91,14 @@ fn paired_removal_lines(dossiers: [Dossier]) -> Set<Int> {
 // A rough removal often reaches past its compress, which is harmless. But if it lifts nothing
 // anywhere, an application is missing from the log, or a line has the wrong time or place.
 fn stray_removals(history: [Entry], paired_lines: Set<Int>) -> List<Finding> {
+  claim every finding: Finding {
+    result.has(finding)
+      == (finding.problem is :stray_removal
+        and history.get(finding.step) is some(entry)
+        and entry.action is :remove(_)
+        and not paired_lines.has(entry.line))
+  }
+
   var found = List<Finding>()
   for step, entry in history {
     if entry.action is :remove(_) and not paired_lines.has(entry.line) {
@@ -102,7 +145,10 @@ pub fn examine(entries: [Entry]) -> List<Dossier> {
     }
   }
 
+  // All that breaks a rule is flagged, and nothing else is.
   claim every dossier in result { dossier.is_complete() }
+  claim every dossier in result { dossier.flags_strays(result) }
+  claim every dossier in result { dossier.is_truthful(result) }
 
   // Time never runs backward in a history, so no contact time is negative.
   claim every cell: Cell {
@@ -124,9 +170,16 @@ pub fn examine(entries: [Entry]) -> List<Dossier> {
   }
 
   paired_lines = paired_removal_lines(dossiers)
+  spec judged = dossiers
   for edit dossier in dossiers {
     dossier.findings += stray_removals(dossier.history, paired_lines)
   }
+
+  prove every i, dossier in dossiers {
+    dossier.history == judged[i].history and dossier.contacts == judged[i].contacts
+  }
+
+  prove every line: Int { paired_lines.has(line) == lifts_anything(line, dossiers) }
 
   dossiers
 }
