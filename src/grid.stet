@@ -19,6 +19,17 @@ pub fn Area.has(self, cell: Cell) -> Bool { @columns.has(cell.column) and @rows.
 fn Span.overlaps(self, other: Span) -> Bool { @start < other.end and other.start < @end }
 
 pub fn Area.overlaps(self, other: Area) -> Bool {
+  claim result == any cell: Cell { @has(cell) and other.has(cell) }
+
+  spec corner = Cell {
+    column: max(@columns.start, other.columns.start),
+    row: max(@rows.start, other.rows.start),
+  }
+
+  prove if @columns.overlaps(other.columns) and @rows.overlaps(other.rows) {
+    @has(corner) and other.has(corner)
+  }
+
   @columns.overlaps(other.columns) and @rows.overlaps(other.rows)
 }
 

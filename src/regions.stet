@@ -13,7 +13,11 @@ data Patch { area: Area, cover: Cover }
 
 pub fn Region.has(self, cell: Cell) -> Bool { @patches.any(patch => patch.has(cell)) }
 
-pub fn Region.reaches(self, area: Area) -> Bool { @patches.any(patch => patch.overlaps(area)) }
+pub fn Region.reaches(self, area: Area) -> Bool {
+  claim result == any cell: Cell { @has(cell) and area.has(cell) }
+
+  @patches.any(patch => patch.overlaps(area))
+}
 
 pub fn Region.cell_count(self) -> i128 { @patches.sum(patch => patch.cell_count()) }
 
@@ -239,8 +243,15 @@ pub fn divide(areas: [Area]) -> List<Region> {
 
 // Returns the region's cells as fewer rectangles, by joining patches that stand on one another.
 pub fn Region.outline(self) -> List<Area> {
+  claim every cell: Cell { result.any(area => area.has(cell)) == @has(cell) }
+
+  by_columns = @patches.sorted_by(area => (area.columns.start, area.columns.end, area.rows.start))
   var joined = List<Area>()
-  for patch in @patches.sorted_by(area => (area.columns.start, area.columns.end, area.rows.start)) {
+  for at, patch in by_columns {
+    invariant every cell: Cell {
+      joined.any(area => area.has(cell)) == by_columns[..at].any(area => area.has(cell))
+    }
+
     if edit joined.last() is some(above)
         and above.columns == patch.columns
         and above.rows.end == patch.rows.start {
