@@ -1,6 +1,6 @@
 // Puts a region's history and its findings into words.
 import printf
-import ./findings { Breach, Problem }
+import ./findings { Breach, Finding, Problem }
 import ./survey { Dossier }
 import ./work_log { Entry }
 
@@ -85,21 +85,47 @@ fn describe_step(dossier: Dossier, step: Size) -> Text {
   printf.replace_control_chars(words)
 }
 
+fn line_number_width(history: [Entry]) -> Size {
+  last_line = history.map(entry => entry.line).max() else panic("a region has a history")
+  "{last_line}".size
+}
+
+fn step_line(dossier: Dossier, step: Size, number_width: Size) -> Text {
+  entry = dossier.history[step]
+  number = "{entry.line}".pad_start(number_width)
+  "  line {number}  {entry.written_time}  {describe_step(dossier, step)}"
+}
+
+pub fn finding_line(finding: Finding, history: [Entry]) -> Text {
+  "    ! {Flag.of(finding.problem).title}: {explain(finding.problem, history)}"
+}
+
 // Returns a line for each step, with a line below it for each of its problems.
 pub fn lines(dossier: Dossier) -> List<Text> {
-  last_line = dossier.history.map(entry => entry.line).max() else panic("a region has a history")
-  number_width = "{last_line}".size
+  claim every step in 0..dossier.history.size {
+    result.has(step_line(dossier, step, line_number_width(dossier.history)))
+  }
+
+  claim every finding in dossier.findings {
+    if finding.step < dossier.history.size { result.has(finding_line(finding, dossier.history)) }
+  }
+
+  number_width = line_number_width(dossier.history)
   findings_by_step = dossier.findings.group_by(finding => finding.step)
   var told = List<Text>()
-  for step, entry in dossier.history {
-    number = "{entry.line}".pad_start(number_width)
-    told.push("  line {number}  {entry.written_time}  {describe_step(dossier, step)}")
-    found = findings_by_step.get(step) else continue
-    for finding in found {
-      told.push(
-        "    ! {Flag.of(finding.problem).title}: {explain(finding.problem, dossier.history)}"
-      )
+  for step in 0..dossier.history.size {
+    invariant every done in 0..step { told.has(step_line(dossier, done, number_width)) }
+    invariant every finding in dossier.findings {
+      if finding.step < step { told.has(finding_line(finding, dossier.history)) }
     }
+
+    told.push(step_line(dossier, step, number_width))
+    found = findings_by_step.get(step) else continue
+    prove every finding in dossier.findings {
+      if finding.step == step { found.has(finding) }
+    }
+
+    told += found.map(finding => finding_line(finding, dossier.history))
   }
 
   told

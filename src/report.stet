@@ -7,6 +7,9 @@ import ./wall_map { Tile }
 
 pub data Layout { width: Int, shows_all: Bool }
 
+// The regions that have one kind of flag.
+data Tally { flag: Flag, numbers: List<Int> = [], cell_count: i128 = 0 }
+
 // Wraps `text` into a column on the right of its heading.
 fn hanging(heading: Str, text: Str, width: Int) -> Text {
   rows = wrapping.at_spaces(text, F64(width - heading.size), word => F64(word.size))
@@ -17,31 +20,70 @@ fn cells_text(count: i128) -> Text {
   if count == 1 { "1 cell" } else { "{count} cells" }
 }
 
-fn flag_summary(dossiers: [Dossier], flag: Flag, width: Int) -> Text? {
-  var numbers = List<Text>(), cell_count: i128 = 0
+fn Tally.of(flag: Flag, dossiers: [Dossier]) -> Tally {
+  claim result.flag == flag
+  claim result.numbers
+    == dossiers
+      .filter(dossier => dossier.findings.any(finding => Flag.of(finding.problem) == flag))
+      .map(dossier => dossier.number)
+
+  var tally = Tally { flag }
   for dossier in dossiers {
     if dossier.findings.any(finding => Flag.of(finding.problem) == flag) {
-      numbers.push("{dossier.number}")
-      cell_count += dossier.region.cell_count()
+      tally.numbers.push(dossier.number)
+      tally.cell_count += dossier.region.cell_count()
     }
   }
 
-  if numbers.is_empty() { return none }
-  noun = if numbers.size == 1 { "region" } else { "regions" }
-  places = "{cells_text(cell_count)} in {noun} {numbers.join(", ")}"
-  hanging("  {flag.title.pad_end(15)}", places, width)
+  tally
 }
 
-fn summary(dossiers: [Dossier], width: Int) -> Text {
+fn Tally.line(self, width: Int) -> Text {
+  noun = if @numbers.size == 1 { "region" } else { "regions" }
+  numbers = @numbers.map(number => "{number}").join(", ")
+  hanging("  {@flag.title.pad_end(15)}", "{cells_text(@cell_count)} in {noun} {numbers}", width)
+}
+
+fn headline(dossiers: [Dossier]) -> Text {
   cells = cells_text(dossiers.sum(dossier => dossier.region.cell_count()))
   flagged_count = dossiers.count(dossier => dossier.is_flagged())
-  var text = "{cells} treated, in {dossiers.size.with_noun("region")}, "
+  "{cells} treated, in {dossiers.size.with_noun("region")}, "
     + "with {flagged_count.with_commas()} flagged."
-  for flag in Flag.all {
-    if flag_summary(dossiers, flag, width) is some(line) { text.add("\n{line}") }
+}
+
+fn tallies(dossiers: [Dossier]) -> List<Tally> {
+  // Each finding's region is listed under its flag.
+  claim every dossier in dossiers {
+    every finding in dossier.findings {
+      any tally in result {
+        tally.flag == Flag.of(finding.problem) and tally.numbers.has(dossier.number)
+      }
+    }
   }
 
-  text
+  var found = List<Tally>()
+  for at, flag in Flag.all {
+    invariant every dossier in dossiers {
+      every finding in dossier.findings {
+        if Int(Flag.of(finding.problem)) < at {
+          any tally in found {
+            tally.flag == Flag.of(finding.problem) and tally.numbers.has(dossier.number)
+          }
+        }
+      }
+    }
+
+    tally = Tally.of(flag, dossiers)
+    if not tally.numbers.is_empty() { found.push(tally) }
+  }
+
+  found
+}
+
+pub fn summary(dossiers: [Dossier], width: Int) -> List<Text> {
+  claim every tally in tallies(dossiers) { result.has(tally.line(width)) }
+
+  [headline(dossiers)] + tallies(dossiers).map(tally => tally.line(width))
 }
 
 fn write_map<E>(dossiers: [Dossier], width: Int, print: fn(Str) fails E) {
@@ -52,15 +94,19 @@ fn write_map<E>(dossiers: [Dossier], width: Int, print: fn(Str) fails E) {
   print("Numbers are regions. ! is flagged, and . is untreated.")
 }
 
+fn region_heading(dossier: Dossier, width: Int) -> Text {
+  title = "Region {dossier.label()} ({cells_text(dossier.region.cell_count())}): "
+  hanging(title, dossier.region.outline().map(area => area.name()).join(", "), width)
+}
+
 fn write_region<E>(dossier: Dossier, width: Int, print: fn(Str) fails E) {
-  heading = "Region {dossier.label()} ({cells_text(dossier.region.cell_count())}): "
   print("")
-  print(hanging(heading, dossier.region.outline().map(area => area.name()).join(", "), width))
+  print(region_heading(dossier, width))
   for line in histories.lines(dossier) { print(line) }
 }
 
 pub fn write_wall<E>(dossiers: [Dossier], layout: Layout, print: fn(Str) fails E) {
-  print(summary(dossiers, layout.width))
+  for line in summary(dossiers, layout.width) { print(line) }
   write_map(dossiers, layout.width, print)
   for dossier in dossiers {
     if layout.shows_all or dossier.is_flagged() { write_region(dossier, layout.width, print) }

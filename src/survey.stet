@@ -133,6 +133,8 @@ pub fn examine(entries: [Entry]) -> List<Dossier> {
     }
   }
 
+  claim every i, dossier in result { dossier.number == i + 1 }
+
   // No region is empty, so what's claimed of each cell is true of all the regions.
   claim every dossier in result { dossier.region.patches.size > 0 }
 
