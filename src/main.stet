@@ -1,14 +1,14 @@
 // patches LOG --limits FILE
 //
-// The command itself. It reads the two files and prints the report, and nothing else uses a port.
+// The command itself. It reads the two files, has the report printed and chooses the exit code.
 import cli
 import io
 import printf
-import ./grid { Area }
+import ./grid { Area, Cell }
 import ./limits
 import ./report
 import ./sheet { BadSheet }
-import ./survey
+import ./survey { Dossier }
 import ./work_log
 
 type Width = Int where it >= 1
@@ -50,19 +50,60 @@ fn load<T: Owned>(file: cli.File, parse: fn(Str) -> T fails BadSheet) -> T {
   }
 }
 
-fn run(options: Options) -> Outcome {
-  lab = load(options.limits, text => limits.parse(text))
-  entries = load(options.log, text => work_log.parse(text, lab))
-  var dossiers = survey.examine(entries)
-  if options.at is some(area) {
-    dossiers.retain(dossier => dossier.region.reaches(area))
-    io.with_stdout(add => report.write_area(dossiers, area, options.width, line => add("{line}\n")))
-  } else {
-    layout = report.Layout { width: options.width, shows_all: options.all }
-    io.with_stdout(add => report.write_wall(dossiers, layout, line => add("{line}\n")))
+// The region has a cell in the part of the wall that was asked about.
+spec fn is_asked_about(dossier: Dossier, options: Options) -> Bool {
+  area = options.at else return true
+  any cell: Cell { dossier.region.has(cell) and area.has(cell) }
+}
+
+spec fn has_finding(wall: [Dossier], options: Options) -> Bool {
+  any dossier in wall {
+    is_asked_about(dossier, options) and dossier.findings.size > 0
+  }
+}
+
+fn present(take wall: List<Dossier>, options: Options) -> Outcome {
+  // The exit code says whether the part that was asked about has a finding.
+  claim if succeeds {
+    result.exit_code == if has_finding(old wall, options) { 1 } else { 0 }
   }
 
-  if dossiers.any(dossier => dossier.is_flagged()) { :flagged } else { :clear }
+  // The summary is printed, and so is the history of each region that should have one.
+  claim if succeeds and options.at is none { report.print_summary(dossiers: old wall) returned _ }
+  claim if succeeds {
+    every dossier in old wall {
+      if is_asked_about(dossier, options)
+          and (dossier.findings.size > 0 or options.all or options.at is not none) {
+        report.print_region(dossier: dossier) returned _
+      }
+    }
+  }
+
+  if options.at is some(area) {
+    wall.retain(dossier => dossier.region.reaches(area))
+    report.print_area(wall, area, options.width)
+  } else {
+    report.print_wall(wall, report.Layout { width: options.width, shows_all: options.all })
+  }
+
+  if wall.any(dossier => dossier.is_flagged()) { :flagged } else { :clear }
+}
+
+fn run(options: Options) -> Outcome {
+  // What's presented is the survey of the whole log, as it was asked for.
+  claim before survey.examine(entries) { last work_log.parse returned parsed and parsed == entries }
+  claim before present(wall, asked) {
+    last survey.examine returned surveyed and surveyed == wall and identical(asked, options)
+  }
+
+  claim if succeeds { last present returned outcome and outcome == result }
+
+  // A file that's refused gets no report.
+  claim if limits.parse failed _ or work_log.parse failed _ { fails BadInput and present never called }
+
+  lab = load(options.limits, text => limits.parse(text))
+  entries = load(options.log, text => work_log.parse(text, lab))
+  present(survey.examine(entries), options)
 }
 
 fn complain(message: Str) {
@@ -70,6 +111,11 @@ fn complain(message: Str) {
 }
 
 fn main() -> u8 {
+  // Only --help or a whole report ends with 0 or 1, and a file that's refused ends with 2.
+  claim if result <= 1 { cli.read failed _ or run returned _ }
+  claim every run(_) returned outcome { result == outcome.exit_code }
+  claim if (run failed BadInput) { result == 2 }
+
   options = cli.read<Options>("patches", reject_repeats: true) catch e { return cli.report(e) }
   outcome = run(options) catch failure {
     match failure {

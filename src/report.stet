@@ -1,4 +1,5 @@
-// Lays out the report. It's passed on a line at a time, since it can be much larger than the log.
+// Lays out the report. It's printed a region at a time, since it can be much larger than the log.
+import io
 import unicode/wrapping
 import ./grid { Area }
 import ./histories { Flag }
@@ -80,18 +81,20 @@ fn tallies(dossiers: [Dossier]) -> List<Tally> {
   found
 }
 
-pub fn summary(dossiers: [Dossier], width: Int) -> List<Text> {
+fn summary(dossiers: [Dossier], width: Int) -> List<Text> {
   claim every tally in tallies(dossiers) { result.has(tally.line(width)) }
 
   [headline(dossiers)] + tallies(dossiers).map(tally => tally.line(width))
 }
 
-fn write_map<E>(dossiers: [Dossier], width: Int, print: fn(Str) fails E) {
+fn print_map(dossiers: [Dossier], width: Int) {
   if dossiers.is_empty() { return }
   tiles = dossiers.flat_map(dossier => dossier.region.outline()
     .map(area => Tile { area, label: dossier.label() }))
-  wall_map.write(tiles, width, print)
-  print("Numbers are regions. ! is flagged, and . is untreated.")
+  io.with_stdout(add => {
+    wall_map.write(tiles, width, line => add("{line}\n"))
+    add("Numbers are regions. ! is flagged, and . is untreated.\n")
+  })
 }
 
 fn region_heading(dossier: Dossier, width: Int) -> Text {
@@ -99,27 +102,50 @@ fn region_heading(dossier: Dossier, width: Int) -> Text {
   hanging(title, dossier.region.outline().map(area => area.name()).join(", "), width)
 }
 
-fn write_region<E>(dossier: Dossier, width: Int, print: fn(Str) fails E) {
-  print("")
-  print(region_heading(dossier, width))
-  for line in histories.lines(dossier) { print(line) }
+fn region_lines(dossier: Dossier, width: Int) -> List<Text> {
+  claim result.has(region_heading(dossier, width))
+  claim every line in histories.lines(dossier) { result.has(line) }
+
+  var lines: List<Text> = ["", region_heading(dossier, width)]
+  lines.append(histories.lines(dossier))
+  lines
 }
 
-pub fn write_wall<E>(dossiers: [Dossier], layout: Layout, print: fn(Str) fails E) {
-  for line in summary(dossiers, layout.width) { print(line) }
-  write_map(dossiers, layout.width, print)
+spec fn page_of(lines: [Text]) -> [u8] { lines.flat_map(line => "{line}\n".bytes) }
+
+fn print_lines(lines: [Text]) {
+  claim if succeeds { io.printed() == page_of(lines) }
+
+  io.with_stdout(add => for line in lines { add("{line}\n") })
+}
+
+fn print_summary(dossiers: [Dossier], width: Int) {
+  claim if succeeds { io.printed() == page_of(summary(dossiers, width)) }
+
+  print_lines(summary(dossiers, width))
+}
+
+fn print_region(dossier: Dossier, width: Int) {
+  claim if succeeds { io.printed() == page_of(region_lines(dossier, width)) }
+
+  print_lines(region_lines(dossier, width))
+}
+
+pub fn print_wall(dossiers: [Dossier], layout: Layout) {
+  print_summary(dossiers, layout.width)
+  print_map(dossiers, layout.width)
   for dossier in dossiers {
-    if layout.shows_all or dossier.is_flagged() { write_region(dossier, layout.width, print) }
+    if layout.shows_all or dossier.is_flagged() { print_region(dossier, layout.width) }
   }
 }
 
 // Prints the histories of the regions that reach into one area, whether or not they're flagged.
-pub fn write_area<E>(reaching: [Dossier], area: Area, width: Int, print: fn(Str) fails E) {
+pub fn print_area(reaching: [Dossier], area: Area, width: Int) {
   if reaching.is_empty() {
-    print("No treatment is recorded in {area.name()}.")
+    print_lines(["No treatment is recorded in {area.name()}."])
     return
   }
 
-  print("{area.name()} is reached by {reaching.size.with_noun("region")}.")
-  for dossier in reaching { write_region(dossier, width, print) }
+  print_lines(["{area.name()} is reached by {reaching.size.with_noun("region")}."])
+  for dossier in reaching { print_region(dossier, width) }
 }
