@@ -1,6 +1,7 @@
 // What the tests of several modules share.
 import ./grid { Area, Cell, Span }
 import ./limits
+import ./wall_map { Tile }
 import ./work_log { Entry }
 
 // Generated rectangles lie on a small wall, so that they often overlap.
@@ -41,4 +42,32 @@ pub fn entries_of(rows: Str) -> List<Entry> {
 // Reads one day's rows, such as "09:00,apply,A1,salt". The first is on line 2.
 pub fn day_of(rows: [Str]) -> List<Entry> {
   entries_of(rows.map(row => "2026-05-04 {row}").join("\n"))
+}
+
+fn ends_of(heading: Str) -> (Str, Str) {
+  (first, last) = heading.cut('-')
+  (first, last else first)
+}
+
+// Reads a map as a person would, by the headings above and beside each label.
+pub fn read_map(lines: [Text]) -> List<Tile> {
+  var columns = List<Text>(), tiles = List<Tile>()
+  for line in lines {
+    words = line.replace("│", " ").words().map(word => copy word)
+    if words.is_empty() or not words[0].is_ascii() { continue }
+    if words[0][0].is_letter() {
+      columns = words
+      continue
+    }
+
+    (top, bottom) = ends_of(words[0])
+    for x, label in words[1..] {
+      (left, right) = ends_of(columns[x])
+      if label != "." {
+        tiles.push(Tile { area: area_named("{left}{top}:{right}{bottom}"), label })
+      }
+    }
+  }
+
+  tiles
 }

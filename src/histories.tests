@@ -1,9 +1,15 @@
+import time
 import ./helpers { day_of }
 
 fn history_of(rows: [Str]) -> Text { lines(survey.examine(day_of(rows))[0]).join("\n") }
 
-expect [0s, 20m + 1s, 25h + 5m, 48h].map(time => duration_text(time))
+expect [0s, 20m + 1s, 25h + 5m, 48h].map(duration => duration_text(duration))
   == ["0m", "20m 1s", "1d 1h 5m", "2d"]
+
+test "a duration is printed exactly" (duration: Duration) {
+  length = max(duration, -duration)  // No time or limit in a report is negative.
+  expect time.parse_duration(duration_text(length)) == length
+}
 
 test "a compress with no removal is shown with no duration" {
   expect history_of(["08:00,remove,A1", "09:00,apply,A1,salt", "15:00,coat,A1,lime"]) == """
@@ -40,6 +46,15 @@ test "each problem is explained below its step" {
       line 7  2026-05-04 11:10  remove salt of line 6 after 10m
       line 8  2026-05-04 12:00  coat with lime
         ! too soon: dried for 50m after line 7, and needed 3h
+    """
+}
+
+test "a rinse over a compress is shown, but isn't counted" {
+  expect history_of(["09:00,apply,A1,salt", "09:05,rinse,A1", "09:10,remove,A1"]) == """
+      line 2  2026-05-04 09:00  apply salt
+        ! missed rinse: no rinse reached the wall here after its removal
+      line 3  2026-05-04 09:05  rinse with water
+      line 4  2026-05-04 09:10  remove salt of line 2 after 10m
     """
 }
 

@@ -1,6 +1,8 @@
 // These tests run the real main on a simulated machine.
 import server/scenarios { CommandResult, run_command, start_command, write_file }
-import ./helpers { limits_text, log_header }
+import ./helpers { Corners, area_named, limits_text, log_header, read_map, wall_cells }
+import ./histories { Flag }
+import ./model { Spot, Work }
 
 const command = "log.csv --limits limits.csv"
 
@@ -57,6 +59,117 @@ test "one place can be looked up, and the exit code is about that place" with sc
     expect run_command("{command} --at D1")
       == CommandResult { stdout: "No treatment is recorded in D1.\n" }
     expect run_command("{command} --at halo").exit_code == 2
+  })
+}
+
+// A region, as a person would read it from the report.
+data PrintedRegion {
+  label: Text,
+  cell_count: Int,
+  outline: List<Area>,
+  lines: List<Int> = [],
+  flags: Set<(Int, Flag)> = Set(),
+}
+
+fn first_number(text: Str) -> Int {
+  text.words().filter_map(word => word.to_int()).first() else panic("there's a number")
+}
+
+fn PrintedRegion.read(paragraph: Str) -> PrintedRegion {
+  (label, some(rest)) = paragraph.cut_text(" (") else panic("a label is followed by a size")
+  (size, some(names)) = rest.cut_text("\n  line").0.cut_text("): ") else panic("there's an outline")
+  outline = names.split(',').map(name => area_named(name))
+  var region = PrintedRegion { label, cell_count: first_number(size), outline }
+  for line in paragraph.lines() {
+    if line.starts_with("  line") { region.lines.push(first_number(line)) }
+    for flag in Flag.all {
+      if line.starts_with("    ! {flag.title}: ") {
+        region.flags.add((region.lines[region.lines.size - 1], flag))
+      }
+    }
+  }
+
+  region
+}
+
+// Reads the regions, and expects those of the wanted cells, each with its true outline and history.
+fn checked_regions(stdout: Str, spots: [Spot], is_wanted: fn(Spot) -> Bool) -> List<PrintedRegion> {
+  printed = stdout.split_text("\n\nRegion ")[1..].map(paragraph => PrintedRegion.read(paragraph))
+  for region in printed {
+    expect region.cell_count == region.outline.sum(area => area.cell_count())
+  }
+
+  for at, cell in wall_cells() {
+    spot = spots[at]
+    holders = printed.filter(region => region.outline.any(area => area.has(cell)))
+    expect holders.size == Int(not spot.done.is_empty() and is_wanted(spot))
+    for region in holders {
+      expect region.lines == spot.done.map(event => event.line)
+      expect region.flags == spot.flags
+      expect region.label.ends_with("!") == not spot.flags.is_empty()
+      expect region.cell_count == spots.count(other => other.done == spot.done)
+    }
+  }
+
+  printed
+}
+
+fn expected_summary(printed: [PrintedRegion], spots: [Spot]) -> Text {
+  treated = spots.map(spot => spot.done).filter(done => not done.is_empty())
+  var text =
+    "{treated.size.with_noun("cell")} treated, in {Set.of(treated).size.with_noun("region")}, "
+      + "with {printed.count(region => not region.flags.is_empty())} flagged."
+  for flag in Flag.all {
+    flagged = printed.filter(region => region.flags.any(pair => pair.1 == flag))
+    if flagged.is_empty() { continue }
+    text.add(" {flag.title} {flagged.sum(region => region.cell_count).with_noun("cell")} in ")
+    text.add(if flagged.size == 1 { "region " } else { "regions " })
+    text.add(flagged.map(region => region.label.trim_suffix("!")).join(", "))
+  }
+
+  text
+}
+
+test "the printed summary, map and histories say what the model does" (
+  log: List<Work>,
+  shows_all: Bool,
+  spare_width: u8,
+) with scenarios {
+  spots = model.replay_wall(log)
+  with_log(model.rows_of(log), () => {
+    ran = run_command("{command} -w {Int(spare_width) + 1}{if shows_all { " --all" } else { "" }}")
+    expect ran.exit_code == Int(spots.any(spot => not spot.flags.is_empty())) and ran.stderr == ""
+    printed = checked_regions(ran.stdout, spots, spot => shows_all or not spot.flags.is_empty())
+
+    (summary, map) = ran.stdout.cut_text("Numbers are regions").0.cut_text("\n\n")
+    expect summary.words().list().join(" ") == expected_summary(printed, spots)
+
+    tiles = read_map((map else "").lines().map(line => copy line))
+    for at, cell in wall_cells() {
+      label = tiles.first_where(tile => tile.area.has(cell))?.label else "."
+      expect (label == ".") == spots[at].done.is_empty()
+      expect label.ends_with("!") == not spots[at].flags.is_empty()
+      for region in printed {
+        expect (label == region.label) == region.outline.any(area => area.has(cell))
+      }
+    }
+  })
+}
+
+test "--at prints the model's histories of that place, and no others" (
+  log: List<Work>,
+  place: Corners,
+) with scenarios {
+  spots = model.replay_wall(log)
+  var asked = List<Spot>()
+  for at, cell in wall_cells() {
+    if place.area().has(cell) { asked.push(spots[at]) }
+  }
+
+  with_log(model.rows_of(log), () => {
+    ran = run_command("{command} --at {place.area()}")
+    expect ran.exit_code == Int(asked.any(spot => not spot.flags.is_empty())) and ran.stderr == ""
+    _ = checked_regions(ran.stdout, spots, spot => asked.any(other => other.done == spot.done))
   })
 }
 

@@ -1,13 +1,13 @@
 // Compares the survey with a plain model, which replays a generated log over one cell at a time.
 // The model counts in minutes, and has its own copy of the limits in helpers.tests.
 import ./grid { Cell }
-import ./helpers { Corners, day_of, wall_cells }
+import ./helpers { Corners, entries_of, wall_cells }
 import ./histories { Flag }
 import ./survey { Dossier }
 
-type Verb = apply | remove | rinse | coat
+pub type Verb = apply | remove | rinse | coat
 
-table Job     | verb: Verb | material: Str | contact: Int | drying: Int | most: Int {
+pub table Job | verb: Verb | material: Str | contact: Int | drying: Int | most: Int {
   salt        | :apply     | "salt"        | 20           | 180         | 1
   pulp        | :apply     | "pulp"        | 60           | 120         | 2
   remove_all  | :remove    | ""            | 0            | 0           | 0
@@ -20,11 +20,11 @@ table Job     | verb: Verb | material: Str | contact: Int | drying: Int | most: 
 const minutes_to_rinse_salt = 30
 
 // Times come in steps of ten minutes, so that they often tie or meet a limit exactly.
-type Tick = Int where 0 <= it <= 30
-data Work { tick: Tick, job: Job, corners: Corners }
-data Event { line: Int, minute: Int, job: Job }
+pub type Tick = Int where 0 <= it <= 30
+pub data Work { tick: Tick, job: Job, corners: Corners }
+pub data Event { line: Int, minute: Int, job: Job }
 
-data Spot {
+pub data Spot {
   done: List<Event> = [],
   lying: List<Event> = [],
   unrinsed: List<Event> = [],  // Here and in `wet`, a compress has the minute of its removal.
@@ -104,8 +104,10 @@ fn replay(log: [Work], cell: Cell) -> Spot {
 }
 
 fn Work.row(self) -> Text {
-  "{@tick / 6}:{@tick % 6}0,{@job.verb.name},{@corners.area()},{@job.material}"
+  "2026-05-04 {@tick / 6}:{@tick % 6}0,{@job.verb.name},{@corners.area()},{@job.material}"
 }
+
+pub fn rows_of(log: [Work]) -> Text { log.map(work => work.row()).join("\n") }
 
 fn expect_same(dossier: Dossier, spot: Spot) {
   lines = dossier.history.map(entry => entry.line)
@@ -116,28 +118,36 @@ fn expect_same(dossier: Dossier, spot: Spot) {
     (lines[contact.step], lines[removal.step], removal.contact_time / 1m)
   })
 
-  expect Set.of(paired) == spot.contacts
+  expect Set.of(paired) == spot.contacts and paired.size == spot.contacts.size
 
   flags = dossier.findings.map(finding => (lines[finding.step], Flag.of(finding.problem)))
   expect Set.of(flags) == spot.flags
+  expect Set.of(dossier.findings).size == dossier.findings.size
+}
+
+// Returns what became of each of `wall_cells()`.
+pub fn replay_wall(log: [Work]) -> List<Spot> {
+  var spots = wall_cells().map(cell => replay(log, cell))
+  useful_removals = spots.flat_map(spot => spot.contacts.map(contact => contact.1))
+  for edit spot in spots {
+    for event in copy spot.done {
+      if event.job.verb == :remove and not useful_removals.has(event.line) {
+        spot.flag(event, :stray_removal)
+      }
+    }
+  }
+
+  spots
 }
 
 test "every cell has the history, the contacts and the flags that the model gives it" (
   log: List<Work>,
 ) {
-  dossiers = survey.examine(day_of(log.map(work => work.row()).map(row => row[..])))
-  spots = wall_cells().map(cell => replay(log, cell))
-  useful_removals = spots.flat_map(spot => spot.contacts.map(contact => contact.1))
+  dossiers = survey.examine(entries_of(rows_of(log)))
+  spots = replay_wall(log)
   for at, cell in wall_cells() {
-    var spot = copy spots[at]
-    for event in spots[at].done {
-      if event.job.verb == :remove and not useful_removals.has(event.line) {
-        spot.flag(event, :stray_removal)
-      }
-    }
-
     holders = dossiers.filter(dossier => dossier.region.has(cell))
-    expect holders.size == if spot.done.is_empty() { 0 } else { 1 }
-    for dossier in holders { expect_same(dossier, spot) }
+    expect holders.size == if spots[at].done.is_empty() { 0 } else { 1 }
+    for dossier in holders { expect_same(dossier, spots[at]) }
   }
 }

@@ -39,34 +39,6 @@ test "a large wall is drawn by runs, in panels that fit the page" {
     """
 }
 
-fn ends_of(heading: Str) -> (Str, Str) {
-  (first, last) = heading.cut('-')
-  (first, last else first)
-}
-
-// Reads a map as a person would, by the headings above and beside each label.
-fn read_back(lines: [Text]) -> List<Tile> {
-  var columns = List<Text>(), tiles = List<Tile>()
-  for line in lines {
-    words = line.replace("│", " ").words().map(word => copy word)
-    if words.is_empty() or not words[0].is_ascii() { continue }
-    if words[0][0].is_letter() {
-      columns = words
-      continue
-    }
-
-    (top, bottom) = ends_of(words[0])
-    for x, label in words[1..] {
-      (left, right) = ends_of(columns[x])
-      if label != "." {
-        tiles.push(Tile { area: area_named("{left}{top}:{right}{bottom}"), label })
-      }
-    }
-  }
-
-  tiles
-}
-
 fn scaled(span: Span, scale: Size) -> Span {
   Span { start: span.start * scale, end: span.end * scale }
 }
@@ -93,7 +65,7 @@ test "each cell's label can be read from the map" (
   lines = drawn(tiles, page_width)
   expect lines.all(line => line.char_count() <= page_width)
 
-  seen = read_back(lines)
+  seen = helpers.read_map(lines)
   expect seen.sum(tile => tile.area.cell_count()) == tiles.sum(tile => tile.area.cell_count())
   for small in helpers.wall_cells() {
     cell = Cell { column: small.column * scale, row: small.row * scale }
