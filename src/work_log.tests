@@ -36,6 +36,25 @@ expect time_between("2026-03-29 01:50+01:00", "2026-03-29 03:10 +02:00") == 20m
 expect time_between("2026-05-04T09:00:00Z", "2026-05-04 05:00-05:00") == 1h
 expect time_between("0001-01-01 00:00", "9999-12-31 00:00") == 24h * 3_652_058
 
+type OffsetHours = Int where -12 <= it <= 14
+data Logged { seconds: u32, offset_hours: OffsetHours, area: Area, follows_blank_row: Bool }
+
+test "each entry has its own row's line, moment and area" (rows: List<Logged>) {
+  var text = "", line = 1, expected = List<(Moment, Int, Area)>()
+  for row in rows {
+    moment = Moment.from_seconds(row.seconds)
+    clock = "{moment + 1h * row.offset_hours}".first_bytes("2026-05-04T09:30:00".size)
+    offset = "{if row.offset_hours < 0 { "-" } else { "+" }}{row.offset_hours.abs().zero_pad(2)}:00"
+    if row.follows_blank_row { text.add(" ,\u{a0},\n") }
+    text.add("{clock}{offset},rinse,{row.area}\n")
+    line += 1 + Int(row.follows_blank_row)
+    expected.push((moment, line, row.area))
+  }
+
+  expect entries_of(text).map(entry => (entry.time, entry.line, entry.area))
+    == expected.sorted_by(entry => entry.0)
+}
+
 test "a time that's incomplete or impossible is refused" {
   text = each("2026-05-04", "09:30", "2026-02-30 09:30", "2026-05-04 25:00", "04/05/2026 09:30")
   expect mistakes_in("{text},rinse,A1")
