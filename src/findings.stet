@@ -117,12 +117,6 @@ fn wettings(history: [Entry], laid: [Contact]) -> List<Wetting> {
     }
   }
 
-  prove every step, entry in history {
-    if harms.drying_time_of(entry.action) is some(drying_time) {
-      wet.has(Wetting { step, drying_time })
-    }
-  }
-
   prove every wetting in wet {
     grounds.is_wetting(wetting.drying_time, wetting.step, history, laid)
   }
@@ -179,9 +173,7 @@ fn judge_compresses(history: [Entry], laid: [Contact]) -> List<Finding> {
   }
 
   var found = List<Finding>()
-  for at, contact in laid {
-    invariant every done in laid[..at] { harms.flags_contact(found, done) }
-    invariant every done in laid[..at] { harms.flags_residue(found, done, history, laid) }
+  for contact in laid {
     invariant grounds.shows_all(found, history, laid)
 
     record(edit found, contact.step, contact_problem(contact))

@@ -68,7 +68,7 @@ pub spec fn flags_repeat(found: [Finding], step: Int, history: [Entry]) -> Bool 
     or any finding in found { finding.step == step and finding.problem is :repeated(_) }
 }
 
-pub spec fn drying_time_of(action: Action) -> Duration? {
+spec fn drying_time_of(action: Action) -> Duration? {
   match action {
     :rinse(rinse) => rinse.drying_time
     :coat(coat) => coat.drying_time

@@ -96,7 +96,7 @@ fn step_line(dossier: Dossier, step: Size, number_width: Size) -> Text {
   "  line {number}  {entry.written_time}  {describe_step(dossier, step)}"
 }
 
-pub fn finding_line(finding: Finding, history: [Entry]) -> Text {
+fn finding_line(finding: Finding, history: [Entry]) -> Text {
   "    ! {Flag.of(finding.problem).title}: {explain(finding.problem, history)}"
 }
 

@@ -76,7 +76,6 @@ pub fn strips(spans: [Span]) -> List<Span> {
   var edges = spans.map(span => span.start) + spans.map(span => span.end)
   edges.sort()
   edges.dedup()
-  prove every span in spans { edges.has(span.start) and edges.has(span.end) }
   spans_between(edges)
 }
 

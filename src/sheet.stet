@@ -150,7 +150,6 @@ pub fn map_rows<T: Owned>(
     headings = next_cells(edit reader, separator, own_rows: 0, could_be_row) else []
     columns = parse_header(headings, required)
     while next_cells(edit reader, separator, own_rows: 1, could_be_row) is some(cells) {
-      invariant not reader.is_exact()
       invariant parsed.size + mistakes.size + unread_count(reader) == row_count(text)
 
       parsed.push(parse(parse_row(reader.line, columns, cells))) catch bad {

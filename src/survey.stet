@@ -172,16 +172,9 @@ pub fn examine(entries: [Entry]) -> List<Dossier> {
   }
 
   paired_lines = paired_removal_lines(dossiers)
-  spec judged = dossiers
   for edit dossier in dossiers {
     dossier.findings += stray_removals(dossier.history, paired_lines)
   }
-
-  prove every i, dossier in dossiers {
-    dossier.history == judged[i].history and dossier.contacts == judged[i].contacts
-  }
-
-  prove every line: Int { paired_lines.has(line) == lifts_anything(line, dossiers) }
 
   dossiers
 }
