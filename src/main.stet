@@ -113,6 +113,7 @@ fn complain(message: Str) {
 fn main() -> u8 {
   // Only --help or a whole report ends with 0 or 1, and a file that's refused ends with 2.
   claim if result <= 1 { cli.read failed _ or run returned _ }
+  claim cli.read failed _ or run called
   claim every run(_) returned outcome { result == outcome.exit_code }
   claim if (run failed BadInput) { result == 2 }
 
