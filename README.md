@@ -89,22 +89,44 @@ exactly is allowed.
 
 ## What's proved, and what's tested
 
-Once a log has been read and put in order, these are proved for every log (the claims on `examine`
-in src/survey.stet):
+These are proved for every log that's accepted. None says that a run can't crash.
 
+**Reading** (`parse` in src/work_log.stet)
+- There are as many entries as the log has CSV rows, apart from the header and blank ones.
+- They're in order of time, and then of line number.
+
+**Regions and flags** (`examine` in src/survey.stet, with src/harms.stet and src/grounds.stet)
 - Every treated cell is in exactly one region, and no other cell is in any.
-- A region's history is exactly the entries that cover each of its cells.
+- A region's history is exactly the entries that cover each of its cells, in order of time.
 - In each cell, a compress's contact ends at the first later removal that reaches that cell and
-  names that material or none. The contact time is the time between the two.
+  names that material or none. The contact time is the time between the two, and is never negative.
 - Where there's no such removal, the compress is flagged and has no contact time.
-- These are always flagged: a contact that's too long, a removed compress that needs a rinse and has
-  none logged in time and before the next coat, a material that went on too often, and a coat that
-  went on before an earlier rinse, coat or removed compress had dried.
+- Everything in the table above is always flagged. A rinse over a compress doesn't count as one.
+- Nothing else is flagged, and a finding has the right steps, times, counts and limits. Where the
+  wall was wet from several steps, it names the last to dry.
 
-The rest is only tested. A separate model replays generated logs one cell at a time, to check the
-order of entries, the other flags, that a rinse over a compress doesn't count, and that nothing is
-flagged without cause. Reading the files, which cells an area names, the map and the report's words
-have tests of their own.
+**The report** (src/main.stet, src/report.stet, src/histories.stet, and `outline` in
+src/regions.stet), unless output is lost
+- Without `--at`, the summary is printed, and each finding's region is counted under its flag.
+- Each flagged region's history is printed, with a line for every step and every finding. With
+  `--all` that goes for every region, and with `--at` for every region that has a cell there.
+- The rectangles of a region's outline have just its cells.
+- The exit code is 1 if there's a finding on the wall (or with `--at`, at that place), and otherwise
+  0. A file that's refused gets no report, and the code is 2.
+
+The rest is only tested:
+
+- **What a row says:** its line number, time, action, area and material, which cells an area names,
+  the limits file, and that a valid file is accepted. The proof about stray removals tells them
+  apart by their line numbers.
+- **That stray quotes don't join two lines into one CSV row.** Ditto marks, unclosed quotes and inch
+  marks are tried in every position that a column of remarks can have. Telling a hidden line from a
+  long note is a judgment (see NOTES.md). A line with two of its time, action and area unreadable
+  can still pass as part of a note whose quote was left open.
+- **Turning results into text:** the words and headings of flags, the names of rectangles, counts of
+  cells, durations, wrapping and the map, and that nothing extra is printed. Generated logs go
+  through the whole command, and the report is read back and compared with a separate model, which
+  replays the log one cell at a time.
 
 A log of 20,000 heavily overlapping lines took about a second and 250 MB, and one of 100,000 took
 five seconds and 1 GB.
