@@ -31,6 +31,8 @@
 - A removal that lifts nothing in a region is still part of its history, but doesn't wet it.
 - Headings, actions, kinds, materials and cell names ignore case. Blank rows and other columns are
   ignored, and a row may leave off its last cells.
+- A UTC offset has to be whole quarter hours from -12:00 to +14:00, so a span such as `09:00-09:20`
+  is refused. `09:00-10:00` can't be told from a time with an offset, and is read as one.
 - A limit that doesn't apply to its kind of material is refused.
 - A quoted cell may have several lines, but is refused if it could be hiding a row: if both of its
   quotes stand alone, as ditto marks do, or it joins on a line that looks like another row. Such a

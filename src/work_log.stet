@@ -25,9 +25,17 @@ pub data Entry {
   note: Text?,
 }
 
+// A span such as 09:00-09:20 would otherwise be read as a time with a UTC offset.
+fn is_real_offset(seconds: Int) -> Bool {
+  offset = Duration.from_seconds(seconds)
+  -12h <= offset <= 14h and offset % 15m == 0s
+}
+
 fn parse_time(text: Str) -> zone.ParsedTime {
   for pattern in time_patterns {
-    if zone.parse(pattern, text) is some(parsed) { return parsed }
+    if zone.parse(pattern, text) is some(parsed) and is_real_offset(parsed.offset else 0) {
+      return parsed
+    }
   }
 
   fail BadRow { message: "time should be like 2026-05-04 09:30, but is \"{text}\"" }

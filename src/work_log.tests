@@ -61,6 +61,14 @@ test "a time that's incomplete or impossible is refused" {
     == ["time should be like 2026-05-04 09:30, but is \"{text}\""]
 }
 
+test "a span of time isn't taken for an offset that no place has" {
+  text = each("2026-05-04 09:00-09:20", "2026-05-04 14:00-14:30")
+  expect mistakes_in("{text},rinse,A1")
+    == ["time should be like 2026-05-04 09:30, but is \"{text}\""]
+}
+
+expect time_between("2026-05-04 09:00+05:45", "2026-05-04 09:00-03:30") == 9h + 15m
+
 expect mistakes_in("2026-05-04 09:00,rinse,A1\n2026-05-04 10:00Z,rinse,A1")
   == ["either every time needs a UTC offset, or none may have one"]
 
