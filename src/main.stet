@@ -99,7 +99,9 @@ fn run(options: Options) -> Outcome {
   claim if succeeds { last present returned outcome and outcome == result }
 
   // A file that's refused gets no report.
-  claim if limits.parse failed _ or work_log.parse failed _ { fails BadInput and present never called }
+  claim if limits.parse failed _ or work_log.parse failed _ {
+    fails BadInput and present never called
+  }
 
   lab = load(options.limits, text => limits.parse(text))
   entries = load(options.log, text => work_log.parse(text, lab))
@@ -115,7 +117,7 @@ fn main() -> u8 {
   claim if result <= 1 { cli.read failed _ or run returned _ }
   claim cli.read failed _ or run called
   claim every run(_) returned outcome { result == outcome.exit_code }
-  claim if (run failed BadInput) { result == 2 }
+  claim result == 2 or not run failed BadInput
 
   options = cli.read<Options>("patches", reject_repeats: true) catch e { return cli.report(e) }
   outcome = run(options) catch failure {
