@@ -191,6 +191,20 @@ test "bad lines are all named, and there's no report" with scenarios {
   })
 }
 
+fn warning_of_joined(file: Str, lines: Str) -> Text {
+  "patches: {file}: a quoted cell runs on from {lines}, so check that it hides no row\n"
+}
+
+test "a mistyped line doesn't vanish into a note without a word" with scenarios {
+  rows = """
+    2026-05-04 09:00,rinse,A1,,"sky
+    09:10, apply, A1-B2, salt, crack of 3"
+    """
+  with_log(rows, () => {
+    expect run_command(command).stderr == warning_of_joined("log.csv", "line 2")
+  })
+}
+
 test "files that are missing or swapped are refused" with scenarios {
   with_log("", () => {
     (arguments, message) = each(
