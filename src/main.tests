@@ -205,6 +205,42 @@ test "a mistyped line doesn't vanish into a note without a word" with scenarios 
   })
 }
 
+table LineEnd | typed: Str {
+  lf          | "\n"
+  crlf        | "\r\n"
+  cr          | "\r"
+}
+
+test "whatever lines quotes join, the log is refused or their rows are named" (
+  notes: List<List<(LineEnd, Text)>>,
+) with scenarios {
+  var rows = "", joined = List<Text>()
+  for later_lines in notes {
+    if not later_lines.is_empty() { joined.push("{rows.count("\n") + 2}") }
+    note = later_lines.map(((end, text)) => end.typed + text.replace(`"`, "")).join("")
+    rows.add("2026-05-04 09:00,rinse,A1,,\"sky{note}\"\n")
+  }
+
+  with_log(rows, () => {
+    ran = run_command(command)
+    if joined.is_empty() {
+      expect ran.exit_code == 0 and ran.stderr == ""
+    } else if ran.exit_code == 2 {
+      expect ran.stdout == "" and ran.stderr.ends_with("what looks like another row\n")
+    } else {
+      lines = "{if joined.size == 1 { "line" } else { "lines" }} {joined.join(", ")}"
+      expect ran.exit_code == 0 and ran.stderr == warning_of_joined("log.csv", lines)
+    }
+  })
+}
+
+test "joined lines are named in a header, and in the limits too" with scenarios {
+  with_log("", () => {
+    write_file("limits.csv", "material,kind,drying_time,\"a\nb\"\n\nlime,coat,1d,\"new\nwax 3\"")
+    expect run_command(command).stderr == warning_of_joined("limits.csv", "lines 1, 4")
+  })
+}
+
 test "files that are missing or swapped are refused" with scenarios {
   with_log("", () => {
     (arguments, message) = each(
