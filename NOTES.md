@@ -8,6 +8,9 @@
   isn't, since many methods call for that. Each material is counted against its own limit.
 - **Should the contact times of repeated compresses add up?** Here each is judged by itself, and the
   repeat is flagged as treated twice.
+- **Should a note of several lines be refused?** Here it gets a warning, since spreadsheets write
+  such notes. So a badly mistyped line between two stray quotes can be read as part of a note, and
+  the exit code can still be 0. Refusing them all would end that.
 
 ## Rules that must always hold
 1. Every treated cell belongs to exactly one region, and no untreated cell belongs to any.
@@ -16,7 +19,8 @@
 4. A compress with no recorded removal is always flagged, and is never given a duration.
 5. Whatever breaks the lab's limits is flagged: a long contact, a missed rinse, too many
    applications or too little drying. Work that keeps to them isn't.
-6. No line is dropped or guessed at. If one can't be understood, there's no report.
+6. No line is dropped or guessed at. If one can't be understood, there's no report. A line that's
+   read as part of the row above always gets a warning.
 
 ## Other rules
 - Cells have the same history if the same lines of the log cover them. So a region may be in several

@@ -51,7 +51,9 @@ understood (it names the bad lines, and prints no report), and 3 if output was l
 
 ## The two files
 
-Both are CSV in UTF-8, with a header, and with commas, semicolons or tabs between cells.
+Both are CSV in UTF-8, with a header, and with commas, semicolons or tabs between cells. A quoted
+cell may have several lines. Since a quote that's left open can swallow a row, a warning on standard
+error names each row that has such a cell. It doesn't change the exit code.
 
 **The log** ([example](example/log.csv)) has a line for each piece of work. Lines may come in any
 order, but those with the same time are taken in the order written.
@@ -121,8 +123,7 @@ The rest is only tested:
   apart by their line numbers.
 - **That stray quotes don't join two lines into one CSV row.** Ditto marks, unclosed quotes and inch
   marks are tried in every position that a column of remarks can have. Telling a hidden line from a
-  long note is a judgment (see NOTES.md). A line with two of its time, action and area unreadable
-  can still pass as part of a note whose quote was left open.
+  long note is a judgment (see NOTES.md), so a badly mistyped line may get just the warning.
 - **Turning results into text:** the words and headings of flags, the names of rectangles, counts of
   cells, durations, wrapping and the map, and that nothing extra is printed. Generated logs go
   through the whole command, and the report is read back and compared with a separate model, which

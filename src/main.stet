@@ -41,13 +41,28 @@ table Outcome | exit_code: u8 {
 
 data BadInput { messages: List<Text> }
 
+fn complain(message: Str) {
+  io.print_error("patches: {printf.replace_control_chars(message)}")
+}
+
+fn warn_of_joined_rows(file: cli.File, text: Str) {
+  lines = sheet.joined_rows(text) catch _ { panic("a file that was accepted is valid CSV") }
+  if lines.is_empty() { return }
+  noun = if lines.size == 1 { "line" } else { "lines" }
+  where_from = "{noun} {lines.map(line => "{line}").join(", ")}"
+  complain("{file.text()}: a quoted cell runs on from {where_from}, so check that it hides no row")
+}
+
 fn load<T: Owned>(file: cli.File, parse: fn(Str) -> T fails BadSheet) -> T {
   text = io.read_text(file.path()) catch e { fail BadInput { messages: ["{e.unquoted()}"] } }
-  parse(text) catch bad {
+  parsed = parse(text) catch bad {
     fail BadInput {
       messages: bad.mistakes.map(mistake => "{file.text()}:{mistake.line}: {mistake.message}"),
     }
   }
+
+  warn_of_joined_rows(file, text)
+  parsed
 }
 
 // The region has a cell in the part of the wall that was asked about.
@@ -106,10 +121,6 @@ fn run(options: Options) -> Outcome {
   lab = load(options.limits, text => limits.parse(text))
   entries = load(options.log, text => work_log.parse(text, lab))
   present(survey.examine(entries), options)
-}
-
-fn complain(message: Str) {
-  io.print_error("patches: {printf.replace_control_chars(message)}")
 }
 
 fn main() -> u8 {

@@ -263,9 +263,13 @@ test "a damaged file gets either a report or a refusal" (
   position: u16,
   new_byte: u8?,
 ) with scenarios {
+  log = log_header + partial_removal
+  at = Int(position) % log.size
+  is_in_note = log[..at].has('"') and log[at + 1..].has('"')
+  splits_note = damages_log and is_in_note and new_byte is some('\n' | '\r')
   with_log(partial_removal, () => {
     if damages_log {
-      write_file("log.csv", damaged(log_header + partial_removal, position, new_byte))
+      write_file("log.csv", damaged(log, position, new_byte))
     } else {
       write_file("limits.csv", damaged(limits_text, position, new_byte))
     }
@@ -275,7 +279,7 @@ test "a damaged file gets either a report or a refusal" (
       expect ran.exit_code == 2 and ran.stderr.starts_with("patches: ")
     } else {
       expect ran.exit_code == if ran.stdout.contains("with 0 flagged") { 0 } else { 1 }
-      expect ran.stderr == ""
+      expect ran.stderr == if splits_note { warning_of_joined("log.csv", "line 2") } else { "" }
     }
   })
 }

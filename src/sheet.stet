@@ -82,6 +82,17 @@ fn hides_row(
   rows_found > own_rows or record.any(cell => swallows_row(cell, separator))
 }
 
+// Returns the first line of each row that has several. `hides_row` can't tell a badly mistyped row
+// from prose, so a person has to look at these.
+pub fn joined_rows(text: Str) -> List<Int> {
+  var reader = csv.reader(text, csv.guess_separator(text)), lines = List<Int>()
+  while reader.next() {
+    if reader.row.any(cell => cell.has('\n') or cell.has('\r')) { lines.push(reader.line) }
+  }
+
+  lines
+}
+
 spec fn is_filled(record: [List<u8>]) -> Bool {
   any cell in record {
     any code in utf8_chars(cell) { not is_blank_char(code) }
