@@ -134,6 +134,12 @@ test "a note of several lines may speak of work" {
   expect parse(text, limits.parse(limits_text)).size == 1
 }
 
+test "commas in a note don't hide a log's semicolons" {
+  note = "sky\nhalo, left\nrobe, hem\nhand, right\ndone"
+  text = "time;action;area;material;note\n2026-05-04 09:00;rinse;A1;;\"{note}\""
+  expect parse(text, limits.parse(limits_text)).map(entry => entry.note) == [note]
+}
+
 // What a person may type in a column of free text.
 table Remark | typed: Str     | has_stray_quote: Bool {
   blank      | ""             | false
