@@ -19,6 +19,20 @@ test "a sheet is read as people and spreadsheets write it" {
   expect read_names(text) == ["2 Ada 36"]
 }
 
+test "no punctuation in a cell changes the separator" {
+  (separator, mark) = (each(",", ";", "\t", "|"), each(",", ";", "\t", "|"))
+  top = each("", "\u{feff}\n \n", "{separator}\n")
+  heading = each("note", "\"who{mark} why{mark} how{mark} when\nand where\"")
+  header = top + [heading, "first_name", "age"].join(separator) + "\n"
+  for marks_per_line in 1..=4 {
+    for line_count in 0..=6 {
+      prose = "x{mark} ".repeat(marks_per_line) + "x\n"
+      row = ["\"sky\n{prose.repeat(line_count)}done\"", "Ada", "36"].join(separator)
+      expect read_names(header + row) == ["{header.count("\n") + 1} Ada 36"]
+    }
+  }
+}
+
 expect read_names("first_name,age\n\n,\nAda\n") == ["4 Ada -"]
 expect read_names("") == ["line 1: the header lacks first_name, age"]
 expect read_names("age,first_name,Age\n") == ["line 1: the header has age twice"]
