@@ -46,7 +46,7 @@ fn complain(message: Str) {
 }
 
 fn warn_of_joined_rows(file: cli.File, text: Str) {
-  lines = sheet.joined_rows(text) catch _ { panic("a file that was accepted is valid CSV") }
+  lines = sheet.joined_rows(text)
   if lines.is_empty() { return }
   noun = if lines.size == 1 { "line" } else { "lines" }
   where_from = "{noun} {lines.map(line => "{line}").join(", ")}"

@@ -217,7 +217,7 @@ test "whatever lines quotes join, the log is refused or their rows are named" (
   var rows = "", joined = List<Text>()
   for later_lines in notes {
     if not later_lines.is_empty() { joined.push("{rows.count("\n") + 2}") }
-    note = later_lines.map(((end, text)) => end.typed + text.replace(`"`, "")).join("")
+    note = later_lines.map(((end, text)) => end.typed + text.replace(`"`, `""`)).join("")
     rows.add("2026-05-04 09:00,rinse,A1,,\"sky{note}\"\n")
   }
 

@@ -3,6 +3,8 @@
 import csv
 import unicode
 
+const separators: [csv.Separator; 4] = [',', ';', '\t', '|']
+
 pub data Mistake { line: Int, message: Text }
 
 // The failure for a whole file.
@@ -82,15 +84,19 @@ fn hides_row(
   rows_found > own_rows or record.any(cell => swallows_row(cell, separator))
 }
 
-// Returns the first line of each row that has several. `hides_row` can't tell a badly mistyped row
-// from prose, so a person has to look at these.
+// Returns the first line of each row that has several, in text that's valid CSV. `hides_row` can't
+// tell a badly mistyped row from prose, so a person has to look at these.
 pub fn joined_rows(text: Str) -> List<Int> {
-  var reader = csv.reader(text, csv.guess_separator(text)), lines = List<Int>()
-  while reader.next() {
-    if reader.row.any(cell => cell.has('\n') or cell.has('\r')) { lines.push(reader.line) }
+  var joined = List<Int>(), line = 1, row_line = 1, is_quoted = false
+  for byte in text.bytes {
+    if byte == '"' { is_quoted = not is_quoted }
+    if byte == '\n' { line += 1 }
+    if byte is not '\n' | '\r' { continue }
+    if is_quoted { joined.push(row_line) } else { row_line = line }
   }
 
-  lines
+  joined.dedup()
+  joined
 }
 
 spec fn is_filled(record: [List<u8>]) -> Bool {
@@ -110,8 +116,8 @@ spec fn unread_count(reader: csv.Reader) -> Int {
 }
 
 // How many rows a file has below its header, by the rules of CSV, apart from blank ones.
-pub spec fn row_count(text: Str) -> Int {
-  records = csv.table_of(csv.without_bom(text, true), csv.guess_separator(text))
+pub spec fn row_count(text: Str, required: [Str]) -> Int {
+  records = csv.table_of(csv.without_bom(text, true), separator_of(text, required))
   max(filled_count(records) - 1, 0)
 }
 
@@ -145,6 +151,19 @@ fn next_cells(
   none
 }
 
+// The header decides, since notes may be full of other separators. If none makes a valid header,
+// the guess only serves to say what's wrong with it.
+fn separator_of(text: Str, required: [Str]) -> csv.Separator {
+  for separator in separators {
+    var reader = csv.reader(text, separator)
+    headings = next_cells(edit reader, separator, own_rows: 0, _ => false) catch _ { continue }
+    _ = parse_header(headings else [], required) catch _ { continue }
+    return separator
+  }
+
+  csv.guess_separator(text)
+}
+
 // Parses each row below the header, and then fails if anything was wrong. `could_be_row` says
 // whether some cells, in whatever columns, seem to have been meant as a row.
 pub fn map_rows<T: Owned>(
@@ -153,15 +172,15 @@ pub fn map_rows<T: Owned>(
   could_be_row: fn([Str]) -> Bool,
   parse: fn(Row) -> T fails BadRow,
 ) -> List<T> fails BadSheet {
-  claim if succeeds { result.size == row_count(text) }
+  claim if succeeds { result.size == row_count(text, required) }
 
-  separator = csv.guess_separator(text)
+  separator = separator_of(text, required)
   var reader = csv.reader(text, separator), parsed = List<T>(), mistakes = List<Mistake>()
   {
     headings = next_cells(edit reader, separator, own_rows: 0, could_be_row) else []
     columns = parse_header(headings, required)
     while next_cells(edit reader, separator, own_rows: 1, could_be_row) is some(cells) {
-      invariant parsed.size + mistakes.size + unread_count(reader) == row_count(text)
+      invariant parsed.size + mistakes.size + unread_count(reader) == row_count(text, required)
 
       parsed.push(parse(parse_row(reader.line, columns, cells))) catch bad {
         mistakes.push(Mistake { line: reader.line, message: bad.message })

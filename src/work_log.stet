@@ -86,7 +86,7 @@ pub spec fn is_in_order(entries: [Entry]) -> Bool {
 
 pub fn parse(text: Str, lab: Limits) -> List<Entry> {
   // No row is dropped: there's an entry for each, or else the log is refused.
-  claim if succeeds { result.size == sheet.row_count(text) }
+  claim if succeeds { result.size == sheet.row_count(text, required_columns) }
   claim if succeeds { is_in_order(result) }
 
   var log_has_offsets: Bool? = none
