@@ -67,6 +67,13 @@ test "a span of time isn't taken for an offset that no place has" {
     == ["time should be like 2026-05-04 09:30, but is \"{text}\""]
 }
 
+test "a coat isn't passed as dry because spans of time were read as offsets" {
+  expect mistakes_in("2026-05-04 09:00-10:00,rinse,A1\n2026-05-04 09:30-11:00,coat,A1,lime") == [
+    `time "2026-05-04 09:00-10:00" could be a span: give one time, or seconds before a UTC offset`,
+    `time "2026-05-04 09:30-11:00" could be a span: give one time, or seconds before a UTC offset`,
+  ]
+}
+
 expect time_between("2026-05-04 09:00+05:45", "2026-05-04 09:00-03:30") == 9h + 15m
 
 expect mistakes_in("2026-05-04 09:00,rinse,A1\n2026-05-04 10:00Z,rinse,A1")
