@@ -74,6 +74,26 @@ test "a coat isn't passed as dry because spans of time were read as offsets" {
   ]
 }
 
+fn clock_text(minutes: Int) -> Text { "{(minutes / 60).zero_pad(2)}:{(minutes % 60).zero_pad(2)}" }
+
+test "no span within a day is read as a time, and every western offset can still be written" {
+  dash = each("-", " -")
+  midnight = moment_of(parse_time("2026-05-04 00:00Z"))
+  for start in 0..24 * 60 by 20 {
+    for end in 0..24 * 60 by 15 {
+      clock = "2026-05-04 {clock_text(start)}"
+      full = dash + clock_text(end)
+      for ending in [full, full.replace(":", ""), copy full.trim_suffix(":00")] {
+        if end > start { expect parse_time(clock + ending) fails BadRow { .. } }
+        if end > 12 * 60 { continue }
+        moment = midnight + 1m * (start + end)
+        expect moment_of(parse_time("{clock}:00{ending}")) == moment
+        if end <= start { expect moment_of(parse_time(clock + ending)) == moment }
+      }
+    }
+  }
+}
+
 expect time_between("2026-05-04 09:00+05:45", "2026-05-04 09:00-03:30") == 9h + 15m
 
 expect mistakes_in("2026-05-04 09:00,rinse,A1\n2026-05-04 10:00Z,rinse,A1")
