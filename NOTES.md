@@ -11,6 +11,8 @@
 - **Should a note of several lines be refused?** Here it gets a warning, since spreadsheets write
   such notes. So a badly mistyped line between two stray quotes can be read as part of a note, and
   the exit code can still be 0. Refusing them all would end that.
+- **Should every time with a negative UTC offset need seconds?** Here `23:00-01:00` and
+  `12:30-01:00` are times with an offset, though someone could mean them as spans.
 
 ## Rules that must always hold
 1. Every treated cell belongs to exactly one region, and no untreated cell belongs to any.
@@ -35,8 +37,8 @@
 - A removal that lifts nothing in a region is still part of its history, but doesn't wet it.
 - Headings, actions, kinds, materials and cell names ignore case. Blank rows and other columns are
   ignored, and a row may leave off its last cells.
-- A UTC offset has to be whole quarter hours from -12:00 to +14:00, so a span such as `09:00-09:20`
-  is refused. `09:00-10:00` can't be told from a time with an offset, and is read as one.
+- A UTC offset has to be whole quarter hours from -12:00 to +14:00. A time that could be a span
+  within a day, such as `09:00-10:00`, is refused. With seconds, `09:00:00-10:00` has an offset.
 - A limit that doesn't apply to its kind of material is refused.
 - A quoted cell may have several lines, but is refused if it could be hiding a row: if both of its
   quotes stand alone, as ditto marks do, or it joins on a line that looks like another row. Such a

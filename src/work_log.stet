@@ -25,16 +25,26 @@ pub data Entry {
   note: Text?,
 }
 
-// A span such as 09:00-09:20 would otherwise be read as a time with a UTC offset.
 fn is_real_offset(seconds: Int) -> Bool {
   offset = Duration.from_seconds(seconds)
   -12h <= offset <= 14h and offset % 15m == 0s
 }
 
+// 09:00-10:00 may be an hour's work, or nine o'clock in Hawaii.
+fn could_be_span(pattern: Str, parsed: zone.ParsedTime) -> Bool {
+  start = Duration.from_ms(parsed.local_time().time.ms_since_midnight())
+  end = -Duration.from_seconds(parsed.offset else 0)
+  has_seconds = pattern.contains("%T")
+  end > start and not has_seconds
+}
+
 fn parse_time(text: Str) -> zone.ParsedTime {
   for pattern in time_patterns {
     if zone.parse(pattern, text) is some(parsed) and is_real_offset(parsed.offset else 0) {
-      return parsed
+      if not could_be_span(pattern, parsed) { return parsed }
+      fail BadRow {
+        message: "time \"{text}\" could be a span: give one time, or seconds before a UTC offset",
+      }
     }
   }
 
