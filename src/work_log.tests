@@ -61,6 +61,11 @@ test "a time that's incomplete or impossible is refused" {
     == ["time should be like 2026-05-04 09:30, but is \"{text}\""]
 }
 
+test "a lost digit doesn't shorten a contact" {
+  expect mistakes_in("2026-05-04 09:00,apply,A1,salt\n2026-05-04 09:4,remove,A1")
+    == [`time should be like 2026-05-04 09:30, but is "2026-05-04 09:4"`]
+}
+
 test "a span of time isn't taken for an offset that no place has" {
   text = each("2026-05-04 09:00-09:20", "2026-05-04 14:00-14:30")
   expect mistakes_in("{text},rinse,A1")
