@@ -66,6 +66,22 @@ test "a lost digit doesn't shorten a contact" {
     == [`time should be like 2026-05-04 09:30, but is "2026-05-04 09:4"`]
 }
 
+test "a time that loses any digit of its minutes, seconds or offset is refused" (seconds: u32) {
+  written = "{Moment.from_seconds(seconds)}"
+  for size in ["2026-05-04T09:30".size, "2026-05-04T09:30:00".size] {
+    for offset in ["", "Z", "+02:00", " +0545"] {
+      for text in ["T", " "].map(gap => written[..size].replace("T", gap) + offset) {
+        _ = parse_time(text)
+        for at in "2026-05-04T09:".size..text.size {
+          if text[at].is_digit() {
+            expect parse_time(text[..at] + text[at + 1..]) fails BadRow { .. }
+          }
+        }
+      }
+    }
+  }
+}
+
 test "a span of time isn't taken for an offset that no place has" {
   text = each("2026-05-04 09:00-09:20", "2026-05-04 14:00-14:30")
   expect mistakes_in("{text},rinse,A1")
