@@ -37,6 +37,7 @@
 - A removal that lifts nothing in a region is still part of its history, but doesn't wet it.
 - Headings, actions, kinds, materials and cell names ignore case. Blank rows and other columns are
   ignored, and a row may leave off its last cells.
+- Minutes and seconds need two digits. A month, a day or an hour may have one.
 - A UTC offset has to be whole quarter hours from -12:00 to +14:00. A time that could be a span
   within a day, such as `09:00-10:00`, is refused. With seconds, `09:00:00-10:00` has an offset.
 - A limit that doesn't apply to its kind of material is refused.

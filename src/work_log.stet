@@ -30,6 +30,11 @@ fn is_real_offset(seconds: Int) -> Bool {
   -12h <= offset <= 14h and offset % 15m == 0s
 }
 
+// The patterns would read 09:4 as 09:04, though it may be 09:40 with a digit lost.
+fn has_all_digits(text: Str) -> Bool {
+  text.split(':').list()[1..].all(part => part.size >= 2 and part[1].is_digit())
+}
+
 // 09:00-10:00 may be an hour's work, or nine o'clock in Hawaii.
 fn could_be_span(pattern: Str, parsed: zone.ParsedTime) -> Bool {
   start = Duration.from_ms(parsed.local_time().time.ms_since_midnight())
@@ -40,12 +45,15 @@ fn could_be_span(pattern: Str, parsed: zone.ParsedTime) -> Bool {
 
 fn parse_time(text: Str) -> zone.ParsedTime {
   for pattern in time_patterns {
-    if zone.parse(pattern, text) is some(parsed) and is_real_offset(parsed.offset else 0) {
-      if not could_be_span(pattern, parsed) { return parsed }
+    parsed = zone.parse(pattern, text) else continue
+    if not has_all_digits(text) or not is_real_offset(parsed.offset else 0) { break }
+    if could_be_span(pattern, parsed) {
       fail BadRow {
         message: "time \"{text}\" could be a span: give one time, or seconds before a UTC offset",
       }
     }
+
+    return parsed
   }
 
   fail BadRow { message: "time should be like 2026-05-04 09:30, but is \"{text}\"" }
