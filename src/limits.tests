@@ -47,6 +47,12 @@ test "a limit is never guessed" {
   expect mistakes_in(row) == [message]
 }
 
+test "a mistyped heading doesn't turn three coats into one" {
+  message = `"3" may be meant as max_applications, which the header lacks`
+  expect parse("material,kind,drying_time,Max. applications\nlime,coat,1d,3") fails bad
+    and bad.mistakes == [sheet.Mistake { line: 2, message }]
+}
+
 test "quotes can't hide a material" {
   (opening, closing) = each((`"`, `"`), (`"new`, `3"`))
   text = "material,kind,drying_time,note\nlime, coat, 1d,{opening}\nwax, coat, 2d,{closing}"
