@@ -53,6 +53,26 @@ test "a mistyped heading doesn't turn three coats into one" {
     and bad.mistakes == [sheet.Mistake { line: 2, message }]
 }
 
+test "however a heading is mistyped, the limits are the same or are refused" {
+  row = each("gel,compress,20m,1h,1d,2", "lime,coat,,,1d,3", "water,rinse,,,1d")
+  for at in 0..header.size - 1 {
+    for slip in ["", " ", "-", "s", "\u{a0}"] {
+      lab = parse("{header[..at]}{slip}{header[at + 1..]}{row}") catch _ { continue }
+      expect lab == parse(header + row)
+    }
+  }
+}
+
+test "other columns are ignored if they can't be a missing limit" {
+  text = each(
+    "material,kind,drying_time,note\nlime,coat,1d,5 g/l",
+    "material,kind,drying_time,batch\nlime,coat,1d\nwater,rinse,1d,17",
+    "material,kind,drying_time,batch,max_applications\nlime,coat,1d,17",
+    "material,kind,drying_time\n300,coat,1d",
+  )
+  expect parse(text).coats.find(none).max_applications == 1
+}
+
 test "quotes can't hide a material" {
   (opening, closing) = each((`"`, `"`), (`"new`, `3"`))
   text = "material,kind,drying_time,note\nlime, coat, 1d,{opening}\nwax, coat, 2d,{closing}"
