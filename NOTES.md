@@ -41,6 +41,8 @@
 - A UTC offset has to be whole quarter hours from -12:00 to +14:00. A time that could be a span
   within a day, such as `09:00-10:00`, is refused. With seconds, `09:00:00-10:00` has an offset.
 - A limit that doesn't apply to its kind of material is refused.
+- If the limits have no `max_applications` column, a compress or coat with a whole number in an
+  unknown column is refused, since that heading may be mistyped. Adding the column settles it.
 - A quoted cell may have several lines, but is refused if it could be hiding a row: if both of its
   quotes stand alone, as ditto marks do, or it joins on a line that looks like another row. Such a
   line has two of a time, an action and an area as cells (in the limits, a kind and a duration), or

@@ -5,6 +5,10 @@ import ./sheet { BadRow, Row }
 
 const required_columns: [Str; 3] = ["material", "kind", "drying_time"]
 
+const known_columns: [Str; 6] = [
+  "material", "kind", "max_contact", "rinse_within", "drying_time", "max_applications",
+]
+
 pub data Compress {
   name: Text,
   max_contact: Duration,
@@ -58,7 +62,15 @@ fn rinse_within(row: Row) -> Duration? {
   duration_in(row, "rinse_within")
 }
 
+// Since this limit has a default, a mistyped heading would otherwise replace it without a word.
 fn max_applications(row: Row) -> Int {
+  if not row.has_column("max_applications") {
+    for cell in row.cells_outside(known_columns) {
+      if cell.to_int() is none { continue }
+      fail BadRow { message: "\"{cell}\" may be meant as max_applications, which the header lacks" }
+    }
+  }
+
   text = row.get("max_applications") else return 1
   if text.to_int() is some(count) and count >= 1 { return count }
   fail BadRow { message: "max_applications should be 1 or more, but is \"{text}\"" }

@@ -13,10 +13,26 @@ pub data BadSheet { mistakes: List<Mistake> }
 // The failure for one row.
 pub data BadRow { message: Text }
 
-pub type Row { pub readonly line: Int, cells: Map<Text, Text> }
+pub type Row { pub readonly line: Int, columns: [Text], cells: [Text] }
 
 // Returns none if the cell is blank, or the row stops before it, or there's no such column.
-pub fn Row.get(self, column: Str) -> Str? { try @cells.get(column) }
+pub fn Row.get(self, column: Str) -> Str? {
+  at = try @columns.find_where(heading => heading == column)
+  cell = try @cells.get(at)
+  if cell.is_empty() { none } else { cell }
+}
+
+pub fn Row.has_column(self, column: Str) -> Bool { @columns.any(heading => heading == column) }
+
+// Returns the cells that aren't under any of these headings.
+pub fn Row.cells_outside(self, known: [Str]) -> List<Str> {
+  var others = List<Str>()
+  for at, column in @columns {
+    if not known.has(column) and @cells.get(at) is some(cell) { others.push(cell) }
+  }
+
+  others
+}
 
 pub fn Row.required(self, column: Str) -> Str {
   @get(column) else fail BadRow { message: "{column} is blank" }
@@ -40,14 +56,11 @@ fn parse_header(cells: [Text], required: [Str]) -> List<Text> {
 }
 
 fn parse_row(line: Int, columns: [Text], cells: [Text]) -> Row {
-  var row = Row { line, cells: Map() }
-  for at, cell in cells {
-    if cell.is_empty() { continue }
-    column = columns.get(at) else fail BadRow { message: "it has more cells than the header" }
-    row.cells[column] = cell
+  if cells.find_last_where(cell => not cell.is_empty()) is some(last) and last >= columns.size {
+    fail BadRow { message: "it has more cells than the header" }
   }
 
-  row
+  Row { line, columns, cells }
 }
 
 // In prose a separator is followed by a space, and a decimal comma by a digit.
