@@ -1,4 +1,5 @@
 // These tests run the real main on a simulated machine.
+import time
 import server/scenarios { CommandResult, run_command, start_command, write_file }
 import ./helpers { Corners, area_named, limits_text, log_header, read_map, wall_cells }
 import ./histories { Flag }
@@ -68,6 +69,7 @@ data PrintedRegion {
   cell_count: Int,
   outline: List<Area>,
   lines: List<Int> = [],
+  contacts: List<(Int, Int, Duration)> = [],  // The lines that applied and removed, and the time.
   flags: Set<(Int, Flag)> = Set(),
 }
 
@@ -82,6 +84,14 @@ fn PrintedRegion.read(paragraph: Str) -> PrintedRegion {
   var region = PrintedRegion { label, cell_count: first_number(size), outline }
   for line in paragraph.lines() {
     if line.starts_with("  line") { region.lines.push(first_number(line)) }
+    if line.cut_text("  remove ").1 is some(lifted) and lifted != "(lifts nothing here)" {
+      for compress in lifted.split_text(", and ") {
+        length = time.parse_duration(compress.cut_text(" after ").1 else "")
+          else panic("a lifted compress has a time")
+        region.contacts.push((first_number(compress), first_number(line), length))
+      }
+    }
+
     for flag in Flag.all {
       if line.starts_with("    ! {flag.title}: ") {
         region.flags.add((region.lines[region.lines.size - 1], flag))
@@ -105,6 +115,8 @@ fn checked_regions(stdout: Str, spots: [Spot], is_wanted: fn(Spot) -> Bool) -> L
     expect holders.size == Int(not spot.done.is_empty() and is_wanted(spot))
     for region in holders {
       expect region.lines == spot.done.map(event => event.line)
+      expect region.contacts.sorted()
+        == spot.contacts.map(((on, off, minutes)) => (on, off, 1m * minutes)).sorted()
       expect region.flags == spot.flags
       expect region.label.ends_with("!") == not spot.flags.is_empty()
       expect region.cell_count == spots.count(other => other.done == spot.done)
