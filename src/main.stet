@@ -105,6 +105,11 @@ fn present(take wall: List<Dossier>, options: Options) -> Outcome {
 }
 
 fn run(options: Options) -> Outcome {
+  // The log is judged by the limits that were read.
+  claim before work_log.parse(_, used) {
+    last limits.parse returned loaded and identical(loaded, used)
+  }
+
   // What's presented is the survey of the whole log, as it was asked for.
   claim before survey.examine(entries) { last work_log.parse returned parsed and parsed == entries }
   claim before present(wall, asked) {
