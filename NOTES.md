@@ -4,6 +4,9 @@
 - **Does one removal lift both of two overlapping compresses?** Here it does, in the cells that it
   reaches, unless it names the material of only one. If the second compress really stayed on, its
   contact there was longer than shown, so such an overlap is always flagged, whatever the limits.
+  And if the first came off a week earlier without being logged, it's shown with a week's contact,
+  and not as having no removal. Is that an invented duration? The alternative is that a removal
+  lifts only the latest compress, which flags "no removal" wherever two came off together.
 - **Is a patch "treated twice" if it had two different materials, one after the other?** Here it
   isn't, since many methods call for that. Each material is counted against its own limit.
 - **Should the contact times of repeated compresses add up?** Here each is judged by itself, and the
@@ -13,6 +16,9 @@
   the exit code can still be 0. Refusing them all would end that.
 - **Should every time with a negative UTC offset need seconds?** Here `23:00-01:00` and
   `12:30-01:00` are times with an offset, though someone could mean them as spans.
+- **Should the wall's size be given?** Here it has no edge, so a slip such as `D33` for `D3`, or a
+  name such as `bay2`, is a cell. Work that's logged there isn't judged against the place meant.
+- **Is a cell "treated" if only a removal reached it?** Here it is, and counts in the total.
 
 ## Rules that must always hold
 1. Every treated cell belongs to exactly one region, and no untreated cell belongs to any.

@@ -47,7 +47,8 @@ Region 2! (2 cells): D1:D2
   run that's alike is drawn once, under a heading such as `D-P`.
 
 It exits with 0 if nothing in the report is flagged, 1 if something is, 2 if the input can't be
-understood (it names the bad lines, and prints no report), and 3 if output was lost.
+understood (it names the bad lines, and prints no report), and 3 if output was lost. A closed pipe
+ends it with 141.
 
 ## The two files
 
@@ -102,8 +103,10 @@ These are proved for every log that's accepted. None says that a run can't crash
 - A region's history is exactly the entries that cover each of its cells, in order of time.
 - In each cell, a compress's contact ends at the first later removal that reaches that cell and
   names that material or none. The contact time is the time between the two, and is never negative.
+  So if a removal wasn't logged, that of a later compress can stand in for it (see NOTES.md).
 - Where there's no such removal, the compress is flagged and has no contact time.
-- Everything in the table above is always flagged. A rinse over a compress doesn't count as one.
+- Everything in the table above is always flagged, though a compress with no removal isn't judged
+  for its contact or its rinse. A rinse over a compress doesn't count as one.
 - Nothing else is flagged, and a finding has the right steps, times, counts and limits. Where the
   wall was wet from several steps, it names the last to dry.
 
@@ -119,15 +122,17 @@ src/regions.stet), unless output is lost
 The rest is only tested:
 
 - **What a row says:** its line number, time, action, area and material, which cells an area names,
-  the limits file, and that a valid file is accepted. The proof about stray removals tells them
-  apart by their line numbers.
-- **That stray quotes don't join two lines into one CSV row.** Ditto marks, unclosed quotes and inch
+  the limits file, the choice of separator, and that a valid file is accepted. The proof about stray
+  removals tells them apart by their line numbers.
+- **That stray quotes never hide a line without a word.** Ditto marks, unclosed quotes and inch
   marks are tried in every position that a column of remarks can have. Telling a hidden line from a
   long note is a judgment (see NOTES.md), so a badly mistyped line may get just the warning.
-- **Turning results into text:** the words and headings of flags, the names of rectangles, counts of
-  cells, durations, wrapping and the map, and that nothing extra is printed. Generated logs go
-  through the whole command, and the report is read back and compared with a separate model, which
-  replays the log one cell at a time.
+- **Turning results into text:** what each line of a history says (including its contact times) and
+  the order of those lines, the headings of flags, the names of rectangles, counts of cells,
+  wrapping and the map, and that nothing extra is printed. Generated logs go through the whole
+  command, and the report is read back and compared with a separate model, which replays the log one
+  cell at a time.
 
-A log of 20,000 heavily overlapping lines took about a second and 250 MB, and one of 100,000 took
-five seconds and 1 GB.
+Time and memory grow with the total length of the regions' histories, so a fine grid costs more. A
+log of 3,000 lines took 0.1 seconds on a grid of 200 by 100, and 0.7 seconds and 90 MB on one ten
+times as fine. One of 9,000 lines that cut a wall into 300,000 regions took 18 seconds and 4 GB.

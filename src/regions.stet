@@ -1,5 +1,5 @@
 // Divides the wall into regions whose cells were covered by the same rectangles. It cuts along the
-// rectangles' edges and never visits a single cell, so a fine grid costs no more than a coarse one.
+// rectangles' edges and never visits a single cell, so its cost depends on how many edges differ.
 import ./grid { Area, Cell, Span }
 
 // The positions, in the list that was divided, of the rectangles that cover a cell.
