@@ -20,6 +20,12 @@ pub spec fn is_removed_in(history: [Entry], compress: Compress, from: Int, to: I
   }
 }
 
+// This step came after the compress went on, and after its time had run out.
+spec fn is_overdue_at(contact: Contact, step: Int, history: [Entry]) -> Bool {
+  contact.step < step < history.size
+    and history[step].time - history[contact.step].time > contact.compress.max_contact
+}
+
 // The contact runs from an application to the first removal after it, and has no end without one.
 pub spec fn is_as_recorded(contact: Contact, history: [Entry]) -> Bool {
   applied = history.get(contact.step) else return false
@@ -41,6 +47,17 @@ pub spec fn is_pairing(laid: [Contact], history: [Entry]) -> Bool {
   }
 }
 
+// No removal ends both a compress and another that was laid over it after its time had run out.
+pub spec fn borrows_no_removal(laid: [Contact], history: [Entry]) -> Bool {
+  every under in laid {
+    every over in laid {
+      if under.removal is some(removal) and over.removal?.step == removal.step {
+        not is_overdue_at(under, over.step, history)
+      }
+    }
+  }
+}
+
 fn lifts(action: Action, compress: Compress) -> Bool {
   action is :remove(named) and (named is none or named == compress)
 }
@@ -58,6 +75,7 @@ fn removal_after(history: [Entry], applied: Size, compress: Compress) -> Removal
 // Returns a contact for each application, in order.
 pub fn pair(history: [Entry]) -> List<Contact> {
   claim is_pairing(result, history)
+  claim borrows_no_removal(result, history)
 
   var found = List<Contact>()
   for step, entry in history {

@@ -12,6 +12,7 @@ pub table Job | verb: Verb | material: Str | contact: Int | drying: Int | most: 
   pulp        | :apply     | "pulp"        | 60           | 120         | 2
   remove_all  | :remove    | ""            | 0            | 0           | 0
   remove_salt | :remove    | "salt"        | 0            | 0           | 0
+  remove_pulp | :remove    | "pulp"        | 0            | 0           | 0
   water       | :rinse     | "water"       | 0            | 60          | 0
   lime        | :coat      | "lime"        | 0            | 240         | 2
   silicate    | :coat      | "silicate"    | 0            | 30          | 1
@@ -36,12 +37,16 @@ pub data Spot {
 fn Spot.flag(edit self, event: Event, flag: Flag) { @flags.add((event.line, flag)) }
 
 fn Spot.remove(edit self, event: Event) {
-  for compress in replace(edit @lying, []) {
-    if event.job == :remove_salt and compress.job != :salt {
-      @lying.push(compress)
+  var lifted = List<Event>()
+  for compress in replace(edit @lying, []).reversed() {
+    is_named = event.job == :remove_all or event.job.material == compress.job.material
+    due = compress.minute + compress.job.contact
+    if not is_named or lifted.any(newer => newer.minute > due) {
+      @lying.insert(0, compress)
       continue
     }
 
+    lifted.push(compress)
     minutes = event.minute - compress.minute
     @contacts.add((compress.line, event.line, minutes))
     if minutes > compress.job.contact { @flag(compress, :long_contact) }
@@ -140,9 +145,7 @@ pub fn replay_wall(log: [Work]) -> List<Spot> {
   spots
 }
 
-test "every cell has the history, the contacts and the flags that the model gives it" (
-  log: List<Work>,
-) {
+fn expect_as_modeled(log: [Work]) {
   dossiers = survey.examine(entries_of(rows_of(log)))
   spots = replay_wall(log)
   for at, cell in wall_cells() {
@@ -150,4 +153,15 @@ test "every cell has the history, the contacts and the flags that the model give
     expect holders.size == if spots[at].done.is_empty() { 0 } else { 1 }
     for dossier in holders { expect_same(dossier, spots[at]) }
   }
+}
+
+test "every cell has the history, the contacts and the flags that the model gives it" (
+  log: List<Work>,
+) {
+  expect_as_modeled(log)
+}
+
+test "compresses that pile up in one place come off as the model says" (jobs: List<(Tick, Job)>) {
+  corners = Corners { columns: (0, 0), rows: (0, 0) }
+  expect_as_modeled(jobs.map(((tick, job)) => Work { tick, job, corners }))
 }
