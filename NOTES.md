@@ -1,12 +1,6 @@
 # Notes
 
 ## Open questions
-- **Does one removal lift both of two overlapping compresses?** Here it does, in the cells that it
-  reaches, unless it names the material of only one. If the second compress really stayed on, its
-  contact there was longer than shown, so such an overlap is always flagged, whatever the limits.
-  And if the first came off a week earlier without being logged, it's shown with a week's contact,
-  and not as having no removal. Is that an invented duration? The alternative is that a removal
-  lifts only the latest compress, which flags "no removal" wherever two came off together.
 - **Is a patch "treated twice" if it had two different materials, one after the other?** Here it
   isn't, since many methods call for that. Each material is counted against its own limit.
 - **Should the contact times of repeated compresses add up?** Here each is judged by itself, and the
@@ -24,11 +18,16 @@
 1. Every treated cell belongs to exactly one region, and no untreated cell belongs to any.
 2. A region's history is exactly what was logged over each of its cells, in order of time.
 3. A removal ends contact only where it reaches.
-4. A compress with no recorded removal is always flagged, and is never given a duration.
+4. A compress that no removal lifts in a cell is always flagged there, and is never given a
+   duration there.
 5. Whatever breaks the lab's limits is flagged: a long contact, a missed rinse, too many
    applications or too little drying. Work that keeps to them isn't.
 6. No line is dropped or guessed at. If one can't be understood, there's no report. A line that's
    read as part of the row above always gets a warning.
+7. No removal ends both a compress and another that was laid over it, in that cell, after its time
+   had run out.
+8. Where no compress goes on over an overdue one, each ends at the first later removal that reaches
+   it and names its material or none.
 
 ## Other rules
 - Cells have the same history if the same lines of the log cover them. So a region may be in several

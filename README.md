@@ -64,7 +64,7 @@ order, but those with the same time are taken in the order written.
 | `time` | `2026-05-04 09:30`, with seconds if you like. To allow for a change of the clocks, end every time with its UTC offset, such as `+02:00`. |
 | `action` | `apply` or `remove` for a compress, `rinse`, or `coat`. |
 | `area` | A cell or a rectangle of your grid, such as `C4` or `B2:F5`. `A1` is at the top left. |
-| `material` | A name from the limits. It may be blank if they have only one of that kind. A `remove` with a blank lifts every compress that it reaches. |
+| `material` | A name from the limits. It may be blank if they have only one of that kind. A `remove` with a blank lifts compresses of any material. |
 | `note` | Optional. It's shown in the histories. |
 
 **The limits** ([example](example/limits.csv)) have a line for each material. The example's numbers
@@ -79,11 +79,29 @@ exactly is allowed.
 | `drying_time` | How long the wall needs after this rinse or coat, or after this compress is removed. |
 | `max_applications` | How often a cell may have this compress or coat. A blank means once. |
 
+## What a removal lifts
+
+In each cell that it reaches, a removal lifts the compresses of the material that it names, or of
+any material if that's blank. But **it doesn't lift a compress if it also lifts, in that cell, a
+newer one that went on after the older one's `max_contact` had run out.** This keeps a removal that
+wasn't logged from showing as a week of contact.
+
+- It's the older compress's limit that counts. If the newer one went on within it, or exactly at it,
+  one removal lifts both. With three or more, the rule is applied to each.
+- A removal that names the older one's material, where the newer is of another, lifts the older.
+- The compress that's left counts as still on. So a later rinse doesn't reach the wall there, and a
+  later compress or coat is flagged.
+- A later removal may lift it, by the same rule, and gives it its contact time. So if both really
+  came off together, log the removal twice. If nothing lifts it, it's flagged "no removal".
+
+The rule has a limit: a rough removal that reaches a forgotten compress, in a cell where it lifts no
+newer one, still ends it. The compress is then shown as having been on until that removal.
+
 ## What's flagged
 
 | Flag | Means |
 |-|-|
-| no removal | No removal of a compress is recorded here. It's given no contact time. |
+| no removal | No removal lifts a compress here. It's given no contact time. |
 | long contact | A compress was on for longer than its limit. |
 | missed rinse | The rinse came late, or after a coat, or never. |
 | treated twice | A material went on too often, or a compress was laid over one that was still on. |
@@ -98,13 +116,16 @@ These are proved for every log that's accepted. None says that a run can't crash
 - There are as many entries as the log has CSV rows, apart from the header and blank ones.
 - They're in order of time, and then of line number.
 
-**Regions and flags** (`examine` in src/survey.stet, with src/harms.stet and src/grounds.stet)
+**Regions and flags** (`examine` in src/survey.stet, with src/contacts.stet, src/harms.stet and
+src/grounds.stet)
 - Every treated cell is in exactly one region, and no other cell is in any.
 - A region's history is exactly the entries that cover each of its cells, in order of time.
-- In each cell, a compress's contact ends at the first later removal that reaches that cell and
-  names that material or none. The contact time is the time between the two, and is never negative.
-  So if a removal wasn't logged, that of a later compress can stand in for it (see NOTES.md).
+- In each cell, a compress's contact ends at the first later removal that reaches that cell, names
+  that material or none, and lifts no compress there that went on after this one's time had run out.
+  The contact time runs from the application to that removal, and is never negative.
 - Where there's no such removal, the compress is flagged and has no contact time.
+- No removal ends both a compress and another that was laid over it, in that cell, after its time
+  had run out.
 - Everything in the table above is always flagged, though a compress with no removal isn't judged
   for its contact or its rinse. A rinse over a compress doesn't count as one.
 - Nothing else is flagged, and a finding has the right steps, times, counts and limits. Where the

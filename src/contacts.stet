@@ -13,11 +13,10 @@ pub fn Contact.is_on_during(self, step: Int) -> Bool {
   @step < step and if @removal is some(removal) { step < removal.step } else { true }
 }
 
-// The history records a removal of this compress at one of the steps in `from..to`.
-pub spec fn is_removed_in(history: [Entry], compress: Compress, from: Int, to: Int) -> Bool {
-  any step, entry in history {
-    from <= step < to and (entry.action == :remove(none) or entry.action == :remove(compress))
-  }
+// This step is a removal that comes after the compress went on, and names its material or none.
+spec fn is_matched_at(contact: Contact, step: Int, history: [Entry]) -> Bool {
+  contact.step < step < history.size
+    and (history[step].action == :remove(none) or history[step].action == :remove(contact.compress))
 }
 
 // This step came after the compress went on, and after its time had run out.
@@ -26,25 +25,35 @@ spec fn is_overdue_at(contact: Contact, step: Int, history: [Entry]) -> Bool {
     and history[step].time - history[contact.step].time > contact.compress.max_contact
 }
 
-// The contact runs from an application to the first removal after it, and has no end without one.
-pub spec fn is_as_recorded(contact: Contact, history: [Entry]) -> Bool {
+// The removal at this step matches the compress, and lifts none that went on once it was overdue.
+spec fn can_end_at(contact: Contact, step: Int, laid: [Contact], history: [Entry]) -> Bool {
+  is_matched_at(contact, step, history) and not any over in laid {
+    over.removal is some(removal)
+      and removal.step == step
+      and is_overdue_at(contact, over.step, history)
+  }
+}
+
+// The contact runs from an application to the first removal that can end it, or else has no end.
+spec fn is_as_recorded(contact: Contact, laid: [Contact], history: [Entry]) -> Bool {
   applied = history.get(contact.step) else return false
   if applied.action != :apply(contact.compress) { return false }
   removal = contact.removal
-    else return not is_removed_in(history, contact.compress, contact.step, history.size)
+    else return every step in 0..history.size { not can_end_at(contact, step, laid, history) }
 
   contact.step < removal.step < history.size
-    and is_removed_in(history, contact.compress, removal.step, removal.step + 1)
-    and not is_removed_in(history, contact.compress, contact.step, removal.step)
+    and can_end_at(contact, removal.step, laid, history)
+    and every step in 0..removal.step { not can_end_at(contact, step, laid, history) }
     and removal.contact_time == history[removal.step].time - applied.time
 }
 
 pub spec fn is_pairing(laid: [Contact], history: [Entry]) -> Bool {
-  every contact in laid { is_as_recorded(contact, history) } and every step, entry in history {
-    if entry.action is :apply(_) {
-      any contact in laid { contact.step == step }
+  every contact in laid { is_as_recorded(contact, laid, history) }
+    and every step, entry in history {
+      if entry.action is :apply(_) {
+        any contact in laid { contact.step == step }
+      }
     }
-  }
 }
 
 // No removal ends both a compress and another that was laid over it after its time had run out.
@@ -58,14 +67,49 @@ pub spec fn borrows_no_removal(laid: [Contact], history: [Entry]) -> Bool {
   }
 }
 
-fn lifts(action: Action, compress: Compress) -> Bool {
+fn matches(action: Action, compress: Compress) -> Bool {
   action is :remove(named) and (named is none or named == compress)
 }
 
-fn removal_after(history: [Entry], applied: Size, compress: Compress) -> Removal? {
+// For each step, `times` says when the newest compress that it lifts went on.
+spec fn are_newest_lifted(times: [Moment?], laid: [Contact], history: [Entry]) -> Bool {
+  times.size == history.size
+    and every contact in laid {
+      contact.step < history.size
+        and if contact.removal is some(removal) {
+          removal.step < times.size
+            and times[removal.step] is some(newest)
+            and history[contact.step].time <= newest
+        }
+    }
+    and every step, time in times {
+      if time is some(newest) {
+        any contact in laid {
+          contact.removal?.step == step and history[contact.step].time == newest
+        }
+      }
+    }
+}
+
+fn removal_after(
+  history: [Entry],
+  applied: Size,
+  compress: Compress,
+  newest_lifted: [Moment?],
+) -> Removal? {
+  claim every newer: List<Contact> {
+    if are_newest_lifted(newest_lifted, newer, history)
+        and history[applied].action == :apply(compress)
+        and every contact in newer { contact.step > applied } {
+      is_as_recorded(Contact { compress, step: applied, removal: result }, newer, history)
+    }
+  }
+
+  start = history[applied].time
   for step in applied + 1..history.size {
-    if lifts(history[step].action, compress) {
-      return Removal { step, contact_time: history[step].time - history[applied].time }
+    is_for_newer = newest_lifted[step] is some(newest) and newest - start > compress.max_contact
+    if not is_for_newer and matches(history[step].action, compress) {
+      return Removal { step, contact_time: history[step].time - start }
     }
   }
 
@@ -77,13 +121,28 @@ pub fn pair(history: [Entry]) -> List<Contact> {
   claim is_pairing(result, history)
   claim borrows_no_removal(result, history)
 
+  // Whether a removal lifts a compress depends on the newer ones, so those are paired first.
   var found = List<Contact>()
-  for step, entry in history {
-    invariant every contact in found { is_as_recorded(contact, history) }
+  var newest_lifted: List<Moment?> = List.filled(history.size, none)
+  for step, entry in reverse history {
+    invariant every contact in found { contact.step >= step }
+    invariant are_newest_lifted(newest_lifted, found, history)
+    invariant every contact in found { is_as_recorded(contact, found, history) }
+    invariant every done in step..history.size {
+      if history[done].action is :apply(_) {
+        any contact in found { contact.step == done }
+      }
+    }
 
     :apply(compress) = entry.action else continue
-    found.push(Contact { compress, step, removal: removal_after(history, step, compress) })
+    removal = removal_after(history, step, compress, newest_lifted)
+    if removal?.step is some(removed) {
+      newest_lifted[removed] = max(entry.time, newest_lifted[removed] else entry.time)
+    }
+
+    found.push(Contact { compress, step, removal })
   }
 
+  found.reverse()
   found
 }

@@ -28,3 +28,9 @@ test "a removal is stray only if it lifts nothing anywhere" {
   expect dossier_at(rows, "B1").problems() == []
   expect dossier_at(rows, "D1").problems() == [:stray_removal]
 }
+
+test "a rough removal ends a forgotten compress only where it lifts no newer one" {
+  rows = ["09:00,apply,A1:B1,pulp", "15:00,apply,B1,pulp", "15:30,remove,A1:B1"]
+  expect dossier_at(rows, "A1").contact_times() == [390m]
+  expect dossier_at(rows, "B1").contact_times() == [none, 30m]
+}
