@@ -126,6 +126,8 @@ src/grounds.stet)
 - Where there's no such removal, the compress is flagged and has no contact time.
 - No removal ends both a compress and another that was laid over it, in that cell, after its time
   had run out.
+- In a cell where no compress goes on over an overdue one, each ends at the first later removal that
+  reaches it and names its material or none.
 - Everything in the table above is always flagged, though a compress with no removal isn't judged
   for its contact or its rinse. A rinse over a compress doesn't count as one.
 - Nothing else is flagged, and a finding has the right steps, times, counts and limits. Where the

@@ -67,6 +67,25 @@ pub spec fn borrows_no_removal(laid: [Contact], history: [Entry]) -> Bool {
   }
 }
 
+spec fn covers_overdue_compress(laid: [Contact], history: [Entry]) -> Bool {
+  any under in laid {
+    any over in laid {
+      under.is_on_during(over.step) and is_overdue_at(under, over.step, history)
+    }
+  }
+}
+
+// Unless a compress goes on over an overdue one, none outlasts a removal that matches it.
+pub spec fn ignores_no_removal(laid: [Contact], history: [Entry]) -> Bool {
+  covers_overdue_compress(laid, history) or every contact in laid {
+    every step in 0..history.size {
+      if is_matched_at(contact, step, history) {
+        contact.removal is some(removal) and removal.step <= step
+      }
+    }
+  }
+}
+
 fn matches(action: Action, compress: Compress) -> Bool {
   action is :remove(named) and (named is none or named == compress)
 }
@@ -120,6 +139,7 @@ fn removal_after(
 pub fn pair(history: [Entry]) -> List<Contact> {
   claim is_pairing(result, history)
   claim borrows_no_removal(result, history)
+  claim ignores_no_removal(result, history)
 
   // Whether a removal lifts a compress depends on the newer ones, so those are paired first.
   var found = List<Contact>()

@@ -147,6 +147,15 @@ pub fn examine(entries: [Entry]) -> List<Dossier> {
     }
   }
 
+  // A removal leaves an overdue compress under a newer one, and otherwise lifts all it matches.
+  claim every dossier in result {
+    contacts.borrows_no_removal(dossier.contacts, dossier.history)
+  }
+
+  claim every dossier in result {
+    contacts.ignores_no_removal(dossier.contacts, dossier.history)
+  }
+
   // All that breaks a rule is flagged, and nothing else is.
   claim every dossier in result { dossier.is_complete() }
   claim every dossier in result { dossier.flags_strays(result) }
