@@ -39,16 +39,33 @@ pub fn is_covered(laid: [Contact], step: Int) -> Bool {
   laid.any(contact => contact.is_on_during(step))
 }
 
-fn rinse_problem(history: [Entry], laid: [Contact], contact: Contact) -> Problem? {
-  claim if result is some(problem) { grounds.shows_residue(problem, contact, history, laid) }
+spec fn are_wall_rinses(rinses_wall: [Bool], history: [Entry], laid: [Contact]) -> Bool {
+  rinses_wall.size == history.size
+    and every step, is_rinsed in rinses_wall { is_rinsed == harms.rinses_wall(step, history, laid) }
+}
+
+// This is worked out once, since each compress above a forgotten one asks it of every later step.
+fn wall_rinses(history: [Entry], laid: [Contact]) -> List<Bool> {
+  claim are_wall_rinses(result, history, laid)
+
+  List.filled_by(
+    history.size,
+    step => history[step].action is :rinse(_) and not is_covered(laid, step),
+  )
+}
+
+fn rinse_problem(history: [Entry], rinses_wall: [Bool], contact: Contact) -> Problem? {
+  claim every laid: List<Contact> {
+    if are_wall_rinses(rinses_wall, history, laid) and result is some(problem) {
+      grounds.shows_residue(problem, contact, history, laid)
+    }
+  }
 
   limit = try contact.compress.rinse_within
   removal = try contact.removal
   for step in removal.step + 1..history.size {
-    invariant grounds.is_left_alone(removal.step, step, history, laid)
-
     if history[step].action is :coat(_) { return :coated_unrinsed(step) }
-    if history[step].action is :rinse(_) and not is_covered(laid, step) {
+    if rinses_wall[step] {
       actual = history[step].time - history[removal.step].time
       return if actual > limit { :rinsed_late(Breach { actual, limit }) } else { none }
     }
@@ -172,12 +189,13 @@ fn judge_compresses(history: [Entry], laid: [Contact]) -> List<Finding> {
     harms.flags_contact(result, contact) and harms.flags_residue(result, contact, history, laid)
   }
 
+  rinses_wall = wall_rinses(history, laid)
   var found = List<Finding>()
   for contact in laid {
     invariant grounds.shows_all(found, history, laid)
 
     record(edit found, contact.step, contact_problem(contact))
-    record(edit found, contact.step, rinse_problem(history, laid, contact))
+    record(edit found, contact.step, rinse_problem(history, rinses_wall, contact))
   }
 
   found
