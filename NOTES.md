@@ -1,18 +1,7 @@
 # Notes
 
 ## Open questions
-- **Is a patch "treated twice" if it had two different materials, one after the other?** Here it
-  isn't, since many methods call for that. Each material is counted against its own limit.
-- **Should the contact times of repeated compresses add up?** Here each is judged by itself, and the
-  repeat is flagged as treated twice.
-- **Should a note of several lines be refused?** Here it gets a warning, since spreadsheets write
-  such notes. So a badly mistyped line between two stray quotes can be read as part of a note, and
-  the exit code can still be 0. Refusing them all would end that.
-- **Should every time with a negative UTC offset need seconds?** Here `23:00-01:00` and
-  `12:30-01:00` are times with an offset, though someone could mean them as spans.
-- **Should the wall's size be given?** Here it has no edge, so a slip such as `D33` for `D3`, or a
-  name such as `bay2`, is a cell. Work that's logged there isn't judged against the place meant.
-- **Is a cell "treated" if only a removal reached it?** Here it is, and counts in the total.
+None.
 
 ## Rules that must always hold
 1. Every treated cell belongs to exactly one region, and no untreated cell belongs to any.
@@ -32,8 +21,12 @@
 ## Other rules
 - Cells have the same history if the same lines of the log cover them. So a region may be in several
   pieces, and two lines that say the same thing side by side make two regions.
+- The wall has no given edge, so a slip such as `D33` for `D3`, or a name such as `bay2`, is a cell.
+- A cell that only a removal reached counts as treated.
 - Regions are numbered from the top left, so their numbers can change when the log grows.
 - A line that's repeated counts as work that was repeated.
+- Two different materials, one after the other, aren't "treated twice". Each has its own limit.
+- The contact times of repeated compresses don't add up. Each is judged by itself.
 - Today's date plays no part. A compress that's still on, or a rinse that isn't due yet, is flagged.
 - A compress with no removal isn't also flagged for long contact or a missed rinse.
 - A rinse doesn't count where any compress is still lying, though it does need its drying time.
@@ -45,10 +38,12 @@
 - Minutes and seconds need two digits. A month, a day or an hour may have one.
 - A UTC offset has to be whole quarter hours from -12:00 to +14:00. A time that could be a span
   within a day, such as `09:00-10:00`, is refused. With seconds, `09:00:00-10:00` has an offset.
+  No other negative offset needs seconds, so `23:00-01:00` is a time with an offset.
 - A limit that doesn't apply to its kind of material is refused.
 - If the limits have no `max_applications` column, a compress or coat with a whole number in an
   unknown column is refused, since that heading may be mistyped. Adding the column settles it.
-- A quoted cell may have several lines, but is refused if it could be hiding a row: if both of its
+- A note of several lines is accepted, with a warning that doesn't change the exit code.
+- A quoted cell of several lines is refused, though, if it could be hiding a row: if both of its
   quotes stand alone, as ditto marks do, or it joins on a line that looks like another row. Such a
   line has two of a time, an action and an area as cells (in the limits, a kind and a duration), or
   has several separators with no space after them.
