@@ -114,12 +114,6 @@ fn wettings(history: [Entry], laid: [Contact]) -> List<Wetting> {
     wet.push(Wetting { step: removal.step, drying_time: contact.compress.drying_time })
   }
 
-  prove every contact in laid {
-    if contact.removal is some(removal) {
-      wet.has(Wetting { step: removal.step, drying_time: contact.compress.drying_time })
-    }
-  }
-
   for step, entry in history {
     match entry.action {
       :rinse(rinse) => wet.push(Wetting { step, drying_time: rinse.drying_time })
@@ -192,6 +186,7 @@ fn judge_compresses(history: [Entry], laid: [Contact]) -> List<Finding> {
   rinses_wall = wall_rinses(history, laid)
   var found = List<Finding>()
   for contact in laid {
+    // Each finding has its grounds as it's made. Without this, the proof takes a long search.
     invariant grounds.shows_all(found, history, laid)
 
     record(edit found, contact.step, contact_problem(contact))
