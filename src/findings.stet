@@ -186,7 +186,7 @@ fn judge_compresses(history: [Entry], laid: [Contact]) -> List<Finding> {
   rinses_wall = wall_rinses(history, laid)
   var found = List<Finding>()
   for contact in laid {
-    // Each finding has its grounds as it's made. Without this, the proof takes a long search.
+    // Each finding has its grounds as it's made.
     invariant grounds.shows_all(found, history, laid)
 
     record(edit found, contact.step, contact_problem(contact))
