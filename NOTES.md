@@ -8,15 +8,20 @@ None.
 2. A region's history is exactly what was logged over each of its cells, in order of time.
 3. A removal ends contact only where it reaches.
 4. A compress that no removal lifts in a cell is always flagged there, and is never given a
-   duration there.
-5. Whatever breaks the lab's limits is flagged: a long contact, a missed rinse, too many
-   applications or too little drying. Work that keeps to them isn't.
+   duration there. In the work list, its item under Remove is its flag.
+5. Whatever breaks the lab's limits is flagged in the report: a long contact, a missed rinse, too
+   many applications or too little drying. Work that keeps to them isn't.
 6. No line is dropped or guessed at. If one can't be understood, there's no report. A line that's
    read as part of the row above always gets a warning.
 7. No removal ends both a compress and another that was laid over it, in that cell, after its time
    had run out.
 8. Where no compress goes on over an overdue one, each ends at the first later removal that reaches
    it and names its material or none.
+9. The work list has every compress that's still on, and every rinse that's still owed, at exactly
+   its cells, with its deadline.
+10. In each coat's section, every treated cell that's asked about is in exactly one item.
+11. If the next work on a cell is a coat that the list allows, at its time or later, the report
+    gains no flag there. One that goes on before its `from` time is flagged "too soon".
 
 ## Other rules
 - Cells have the same history if the same lines of the log cover them. So a region may be in several
@@ -27,7 +32,8 @@ None.
 - A line that's repeated counts as work that was repeated.
 - Two different materials, one after the other, aren't "treated twice". Each has its own limit.
 - The contact times of repeated compresses don't add up. Each is judged by itself.
-- Today's date plays no part. A compress that's still on, or a rinse that isn't due yet, is flagged.
+- The computer's clock plays no part. The report flags a compress that's still on, or a rinse that
+  isn't due yet. The work list marks them with `!` only once TIME is past their deadline.
 - A compress with no removal isn't also flagged for long contact or a missed rinse.
 - A rinse doesn't count where any compress is still lying, though it does need its drying time.
 - Any rinse material rinses off any compress, and one rinse serves all that were removed before it.
@@ -48,3 +54,9 @@ None.
   line has two of a time, an action and an area as cells (in the limits, a kind and a duration), or
   has several separators with no space after them.
 - The map is trimmed to what was treated. Histories are never wrapped to the page's width.
+- "Later lines left out" counts the whole log's entries after TIME, even with `--at`.
+- A limit may have a fraction of a second, but a logged time can't. So the work list rounds a
+  deadline down to a whole second, and a `from` time up.
+- The work list prints a TIME that ends in `Z` with `+00:00`, and a year past 9999 in full.
+- The work list leaves out zero seconds even before a negative offset. To log a time such as
+  `03:00-05:00`, or to give it as TIME, put them back.
