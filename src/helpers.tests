@@ -22,6 +22,24 @@ pub fn wall_cells() -> List<Cell> {
   List.filled_by(side * side, i => Cell { column: i % side, row: i / side })
 }
 
+// Outlines cells of the small wall the slow way: each row's unbroken runs, joined downward.
+pub fn plain_outline(cells: [Cell]) -> List<Area> {
+  var outline = List<Area>()
+  for row in 0..=wall_size {
+    for run in wall_cells().filter(cell => cell.row == row).chunks_by(cell => cells.has(cell)) {
+      if not cells.has(run[0]) { continue }
+      columns = Span { start: run[0].column, end: run[0].column + run.size }
+      if outline.find_where(area => area.columns == columns and area.rows.end == row) is some(at) {
+        outline[at].rows.end += 1
+      } else {
+        outline.push(Area { columns, rows: Span { start: row, end: row + 1 } })
+      }
+    }
+  }
+
+  outline
+}
+
 pub fn area_named(name: Str) -> Area { Area.parse(name) else panic("a test's area is valid") }
 
 pub const limits_text = """

@@ -240,11 +240,38 @@ pub fn divide(areas: [Area]) -> List<Region> {
   groups.map((cover, patches) => Region { cover, patches })
 }
 
-// Returns the region's cells as fewer rectangles, by joining patches that stand on one another.
-pub fn Region.outline(self) -> List<Area> {
-  claim every cell: Cell { result.any(area => area.has(cell)) == @has(cell) }
+// Returns the same cells as fewer rectangles, by joining patches that stand side by side.
+fn joined_across(patches: [Area]) -> List<Area> {
+  claim every cell: Cell {
+    result.any(area => area.has(cell)) == patches.any(area => area.has(cell))
+  }
 
-  by_columns = @patches.sorted_by(area => (area.columns.start, area.columns.end, area.rows.start))
+  by_rows = patches.sorted_by(area => (area.rows.start, area.columns.start))
+  var joined = List<Area>()
+  for at, patch in by_rows {
+    invariant every cell: Cell {
+      joined.any(area => area.has(cell)) == by_rows[..at].any(area => area.has(cell))
+    }
+
+    if edit joined.last() is some(left)
+        and left.rows == patch.rows
+        and left.columns.end == patch.columns.start {
+      left.columns.end = patch.columns.end
+    } else {
+      joined.push(patch)
+    }
+  }
+
+  joined
+}
+
+// Returns the same cells as fewer rectangles, by joining patches that stand on one another.
+fn joined_downward(patches: [Area]) -> List<Area> {
+  claim every cell: Cell {
+    result.any(area => area.has(cell)) == patches.any(area => area.has(cell))
+  }
+
+  by_columns = patches.sorted_by(area => (area.columns.start, area.columns.end, area.rows.start))
   var joined = List<Area>()
   for at, patch in by_columns {
     invariant every cell: Cell {
@@ -261,4 +288,21 @@ pub fn Region.outline(self) -> List<Area> {
   }
 
   joined.sorted_by(area => (area.rows.start, area.columns.start))
+}
+
+// One region's patches never stand side by side, since the cover changes at every cut in a row.
+pub fn Region.outline(self) -> List<Area> {
+  claim every cell: Cell { result.any(area => area.has(cell)) == @has(cell) }
+
+  joined_downward(@patches)
+}
+
+// Outlines patches of several regions as if they were one region's. They have to come from the same
+// division of the wall, so that those which share a row share all of their rows.
+pub fn outline_of(patches: [Area]) -> List<Area> {
+  claim every cell: Cell {
+    result.any(area => area.has(cell)) == patches.any(area => area.has(cell))
+  }
+
+  joined_downward(joined_across(patches))
 }

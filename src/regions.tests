@@ -1,4 +1,4 @@
-import ./helpers { Corners, area_named, wall_cells }
+import ./helpers { Corners, area_named, plain_outline, wall_cells }
 
 fn outlines(names: [Str]) -> List<Text> {
   divide(names.map(name => area_named(name)))
@@ -45,4 +45,17 @@ test "the regions agree with a look at each cell" (rectangles: List<Corners>) {
     expect found[i].cell_count() == cells.size
     expect outline.sum(area => area.cell_count()) == cells.size
   }
+}
+
+test "several regions are outlined by each row's runs, joined downward" (
+  rectangles: List<Corners>,
+  left_out: List<Bool>,
+) {
+  var patches = List<Area>()
+  for at, region in divide(rectangles.map(corners => corners.area())) {
+    if left_out.get(at) != true { patches += region.patches }
+  }
+
+  cells = wall_cells().filter(cell => patches.any(patch => patch.has(cell)))
+  expect outline_of(patches) == plain_outline(cells)
 }
