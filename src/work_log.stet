@@ -43,7 +43,7 @@ fn could_be_span(pattern: Str, parsed: zone.ParsedTime) -> Bool {
   end > start and not has_seconds
 }
 
-fn parse_time(text: Str) -> zone.ParsedTime {
+pub fn parse_time(text: Str) -> zone.ParsedTime {
   for pattern in time_patterns {
     parsed = zone.parse(pattern, text) else continue
     if not has_all_digits(text) or not is_real_offset(parsed.offset else 0) { break }
@@ -60,7 +60,7 @@ fn parse_time(text: Str) -> zone.ParsedTime {
 }
 
 // A time without an offset is read from a clock that never changes.
-fn moment_of(parsed: zone.ParsedTime) -> Moment {
+pub fn moment_of(parsed: zone.ParsedTime) -> Moment {
   local = parsed.local_time()
   local.date.at(local.time) - Duration.from_seconds(parsed.offset else 0)
 }
