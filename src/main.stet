@@ -1,34 +1,41 @@
 // patches LOG --limits FILE
 //
-// The command itself. It reads the two files, has the report printed and chooses the exit code.
+// The command itself. It reads the two files, has the report or the work list printed, and chooses
+// the exit code.
 import cli
 import io
 import printf
 import ./grid { Area, Cell }
 import ./limits
+import ./listing { Page }
 import ./report
 import ./sheet { BadSheet }
 import ./survey { Dossier }
-import ./work_log
+import ./times { Now }
+import ./work_list
+import ./work_log { Entry }
 
 type Width = Int where it >= 1
 
 // Turns a fresco conservators' work log into a history for every patch of the wall.
-// Exits with 1 if anything is flagged, and with 2 if a file can't be understood.
+// Exits with 1 if anything is flagged (or with --now, has to be removed or rinsed), and with 2 if a
+// file can't be understood.
 data Options {
   log: cli.File,  // CSV: time, action (apply, remove, rinse or coat), area, material, note
   // CSV: material, kind, max_contact, rinse_within, drying_time, max_applications
   limits: cli.File,
   all: Bool,           // print the histories of regions that aren't flagged too
-  at: Area?,           // print only the histories in this cell or area, such as D4 or D4:F9
+  at: Area?,           // print only the histories or work in this cell or area, such as D4 or D4:F9
+  now: Text?,          // in place of the report, list the work to do at this time
   width: Width = 100,  // the width of the page, in characters
-}
+} where not all or now is none, "--all can't be used with --now"
 
 Options is cli.Cli {
   log as "LOG",
   limits as "-l --limits FILE",
   all as "-a --all",
   at as "--at AREA",
+  now as "--now TIME",
   width as "-w --width"
 }
 
@@ -104,6 +111,17 @@ fn present(take wall: List<Dossier>, options: Options) -> Outcome {
   if wall.any(dossier => dossier.is_flagged()) { :flagged } else { :clear }
 }
 
+fn list_work(entries: [Entry], written_now: Str, options: Options) -> Outcome {
+  now = Now.parse(written_now, entries) catch bad {
+    fail BadInput { messages: ["--now: {bad.message}"] }
+  }
+
+  done = work_log.up_to(entries, now.moment)
+  items = work_list.draw_up(survey.examine(done))
+  listing.print(items, Page { now, left_out: entries.size - done.size, width: options.width })
+  if items.is_empty() { :clear } else { :flagged }
+}
+
 fn run(options: Options) -> Outcome {
   // The log is judged by the limits that were read.
   claim before work_log.parse(_, used) {
@@ -111,25 +129,42 @@ fn run(options: Options) -> Outcome {
   }
 
   // What's presented is the survey of the whole log, as it was asked for.
-  claim before survey.examine(entries) { last work_log.parse returned parsed and parsed == entries }
+  claim before survey.examine(entries) {
+    options.now is not none or (last work_log.parse returned parsed and parsed == entries)
+  }
+
   claim before present(wall, asked) {
     last survey.examine returned surveyed and surveyed == wall and identical(asked, options)
   }
 
-  claim if succeeds { last present returned outcome and outcome == result }
+  claim if succeeds and options.now is none { last present returned outcome and outcome == result }
 
-  // A file that's refused gets no report.
+  // With --now, the work list takes the report's place.
+  claim before list_work(entries, written_now, asked) {
+    last work_log.parse returned parsed
+      and parsed == entries
+      and options.now == written_now
+      and identical(asked, options)
+  }
+
+  claim if options.now is none { list_work never called } else { present never called }
+  claim if succeeds and options.now is not none {
+    last list_work returned outcome and outcome == result
+  }
+
+  // A file that's refused gets no report and no list.
   claim if limits.parse failed _ or work_log.parse failed _ {
-    fails BadInput and present never called
+    fails BadInput and present never called and list_work never called
   }
 
   lab = load(options.limits, text => limits.parse(text))
   entries = load(options.log, text => work_log.parse(text, lab))
+  if options.now is some(written_now) { return list_work(entries, written_now, options) }
   present(survey.examine(entries), options)
 }
 
 fn main() -> u8 {
-  // Only --help or a whole report ends with 0 or 1, and a file that's refused ends with 2.
+  // Only --help or a whole report or list ends with 0 or 1, and a file that's refused ends with 2.
   claim if result <= 1 { cli.read failed _ or run returned _ }
   claim cli.read failed _ or run called
   claim every run(_) returned outcome { result == outcome.exit_code }

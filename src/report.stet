@@ -1,5 +1,6 @@
 // Lays out the report. It's printed a region at a time, since it can be much larger than the log.
 import io
+import unicode
 import unicode/wrapping
 import ./grid { Area }
 import ./histories { Flag }
@@ -13,11 +14,12 @@ data Tally { flag: Flag, numbers: List<Int> = [], cell_count: i128 = 0 }
 
 // Wraps `text` into a column on the right of its heading.
 fn hanging(heading: Str, text: Str, width: Int) -> Text {
-  rows = wrapping.at_spaces(text, F64(width - heading.size), word => F64(word.size))
-  heading + rows.join("\n" + " ".repeat(heading.size))
+  indent = unicode.display_width(heading)
+  rows = wrapping.at_spaces(text, F64(width - indent), word => F64(word.size))
+  heading + rows.join("\n" + " ".repeat(indent))
 }
 
-fn cells_text(count: i128) -> Text {
+pub fn cells_text(count: i128) -> Text {
   if count == 1 { "1 cell" } else { "{count} cells" }
 }
 
@@ -97,9 +99,13 @@ fn print_map(dossiers: [Dossier], width: Int) {
   })
 }
 
+pub fn with_outline(title: Str, outline: [Area], width: Int) -> Text {
+  hanging(title, outline.map(area => area.name()).join(", "), width)
+}
+
 fn region_heading(dossier: Dossier, width: Int) -> Text {
   title = "Region {dossier.label()} ({cells_text(dossier.region.cell_count())}): "
-  hanging(title, dossier.region.outline().map(area => area.name()).join(", "), width)
+  with_outline(title, dossier.region.outline(), width)
 }
 
 fn region_lines(dossier: Dossier, width: Int) -> List<Text> {
@@ -113,7 +119,7 @@ fn region_lines(dossier: Dossier, width: Int) -> List<Text> {
 
 spec fn page_of(lines: [Text]) -> [u8] { lines.flat_map(line => "{line}\n".bytes) }
 
-fn print_lines(lines: [Text]) {
+pub fn print_lines(lines: [Text]) {
   claim if succeeds { io.printed() == page_of(lines) }
 
   io.with_stdout(add => for line in lines { add("{line}\n") })

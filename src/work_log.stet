@@ -130,3 +130,12 @@ pub fn parse(text: Str, lab: Limits) -> List<Entry> {
   entries.sort_by(entry => (entry.time, entry.line))
   entries
 }
+
+// Returns the entries at this time or before it.
+pub fn up_to(entries: [Entry], now: Moment) -> [Entry] {
+  proved require is_in_order(entries)
+  claim result == entries.filter(entry => entry.time <= now)
+  claim is_in_order(result)
+
+  entries[..entries.partition_point(entry => entry.time <= now)]
+}

@@ -1,0 +1,57 @@
+// Puts a work list into words.
+import printf
+import ./needs { Chore, Need }
+import ./report
+import ./times { Now }
+import ./work_list { Item }
+
+// What a list is printed with, apart from its items.
+pub data Page { now: Now, left_out: Int, width: Int }
+
+type Section = remove | rinse
+
+fn Section.of(need: Need) -> Section {
+  match need {
+    :remove(_) => :remove
+    :rinse(_) => :rinse
+  }
+}
+
+fn Section.title(self) -> Text {
+  match self {
+    :remove => "Remove"
+    :rinse => "Rinse"
+  }
+}
+
+fn describe_chore(chore: Chore, now: Now) -> Text {
+  opening = if now.moment.seconds() > chore.deadline { "! was due" } else { "  by" }
+  material = printf.replace_control_chars(chore.material)
+  "{opening} {now.format(chore.deadline)}, {material} of line {chore.line}"
+}
+
+fn describe(need: Need, now: Now) -> Text {
+  match need {
+    :remove(chore) | :rinse(chore) => describe_chore(chore, now)
+  }
+}
+
+fn item_line(item: Item, page: Page) -> Text {
+  cells = report.cells_text(item.outline.sum(area => area.cell_count()))
+  report.with_outline("{describe(item.need, page.now)} ({cells}): ", item.outline, page.width)
+}
+
+fn section_lines(section: Section, items: [Item], page: Page) -> List<Text> {
+  listed = items.filter(item => Section.of(item.need) == section).map(item => item_line(item, page))
+  heading: List<Text> = ["", section.title()]
+  heading + if listed.is_empty() { ["  nothing"] } else { listed }
+}
+
+fn headline(page: Page) -> Text {
+  "At {page.now.format(page.now.moment.seconds())}. Later lines left out: {page.left_out}."
+}
+
+pub fn print(items: [Item], page: Page) {
+  report.print_lines([headline(page)])
+  for section in Section.all { report.print_lines(section_lines(section, items, page)) }
+}

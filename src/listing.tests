@@ -1,0 +1,144 @@
+// Whole work lists, as the command prints them.
+import server/scenarios { CommandResult, run_command, write_file }
+import ./main
+
+const limits_text = """
+  material,kind,max_contact,rinse_within,drying_time,max_applications
+  salt,compress,20m,30m,2d,2
+  pulp,compress,2h,none,1d,2
+  water,rinse,,,1d,
+  lime,coat,,,1d,2
+  """
+
+fn run_on(rows: Str, options: Str, more_limits: Str = "") -> CommandResult {
+  var ran = CommandResult {}
+  scenarios.run(main.main, autostart: false, () => {
+    write_file("limits.csv", "{limits_text}\n{more_limits}")
+    write_file("log.csv", "time,action,area,material\n{rows}\n")
+    ran = run_command("log.csv --limits limits.csv {options}")
+  })
+
+  ran
+}
+
+test "the list leaves out later lines, and marks what's overdue" with scenarios {
+  rows = """
+    2026-05-04 09:00,apply,A1:D3,salt
+    2026-05-04 09:15,remove,A1:D2,
+    2026-05-04 09:35,remove,A3:D3,
+    2026-05-04 09:40,rinse,A1:D3,
+    """
+  stdout = """
+    At 2026-05-04 09:30. Later lines left out: 2.
+
+    Remove
+    ! was due 2026-05-04 09:20, salt of line 2 (4 cells): A3:D3
+
+    Rinse
+      by 2026-05-04 09:45, salt of line 2 (8 cells): A1:D2
+
+    """
+  expect run_on(rows, "--now '2026-05-04 09:30'") == CommandResult { exit_code: 1, stdout }
+}
+
+test "a rinse is owed from each cell's own removal, and doesn't count over a compress"
+    with scenarios {
+  rows = """
+    2026-05-04 09:00,apply,A1:D2,salt
+    2026-05-04 09:10,remove,A1:D1,
+    2026-05-04 09:15,remove,A1:D2,
+    2026-05-04 09:20,apply,D1:E2,pulp
+    2026-05-04 09:45,rinse,C1:D2,
+    """
+  stdout = """
+    At 2026-05-04 09:45. Later lines left out: 0.
+
+    Remove
+      by 2026-05-04 11:20, pulp of line 5 (4 cells): D1:E2
+
+    Rinse
+    ! was due 2026-05-04 09:40, salt of line 2 (3 cells): A1:B1, D1
+      by 2026-05-04 09:45, salt of line 2 (3 cells): A2:B2, D2
+
+    """
+  expect run_on(rows, "--now '2026-05-04 09:45'") == CommandResult { exit_code: 1, stdout }
+}
+
+test "a forgotten compress is still listed after a newer one comes off" with scenarios {
+  rows = """
+    2026-05-04 09:00,apply,A1:B1,salt
+    2026-05-11 09:00,apply,B1:C1,salt
+    2026-05-11 09:15,remove,B1:C1,
+    2026-05-11 09:20,rinse,B1:C1,
+    """
+  stdout = """
+    At 2026-05-11 09:30. Later lines left out: 0.
+
+    Remove
+    ! was due 2026-05-04 09:20, salt of line 2 (2 cells): A1:B1
+
+    Rinse
+      by 2026-05-11 09:45, salt of line 3 (1 cell): B1
+
+    """
+  expect run_on(rows, "--now '2026-05-11 09:30'") == CommandResult { exit_code: 1, stdout }
+}
+
+test "times are given in the offset that was asked for" with scenarios {
+  rows = """
+    2026-03-29 01:50+01:00,apply,A1:B1,salt
+    2026-03-29 00:10+01:00,apply,C1,pulp
+    2026-03-29 03:02:30+02:00,remove,A1,
+    """
+  stdout = """
+    At 2026-03-29 03:05+02:00. Later lines left out: 0.
+
+    Remove
+      by 2026-03-29 03:10+02:00, salt of line 2 (1 cell): B1
+      by 2026-03-29 03:10+02:00, pulp of line 3 (1 cell): C1
+
+    Rinse
+      by 2026-03-29 03:32:30+02:00, salt of line 2 (1 cell): A1
+
+    """
+  expect run_on(rows, "--now '2026-03-29 03:05+02:00'") == CommandResult { exit_code: 1, stdout }
+}
+
+test "a time that isn't written like the log's is refused" with scenarios {
+  rows = """
+    2026-03-29 01:50+01:00,apply,A1:B1,salt
+    2026-03-29 00:10+01:00,apply,C1,pulp
+    2026-03-29 03:02:30+02:00,remove,A1,
+    """
+  (now, message) = each(
+    ("2026-03-29 03:05", "time should have a UTC offset just when the log's times do"),
+    ("2026-01-01 00:00", "time should have a UTC offset just when the log's times do"),
+    ("today", `time should be like 2026-05-04 09:30, but is "today"`),
+    ("", `time should be like 2026-05-04 09:30, but is ""`),
+  )
+  expect run_on(rows, "--now '{now}'")
+    == CommandResult { exit_code: 2, stderr: "patches: --now: {message}\n" }
+}
+
+test "a later line still has to be valid" with scenarios {
+  rows = "2026-05-04 09:00,apply,A1,salt\n2026-05-09 09:00,coat,A1,varnish"
+  stderr = "patches: log.csv:3: the limits have no coat called \"varnish\"\n"
+  expect run_on(rows, "--now '2026-05-04 09:10'") == CommandResult { exit_code: 2, stderr }
+}
+
+test "--all is refused with --now" with scenarios {
+  ran = run_on("", "--all --now '2026-05-04 09:10'")
+  expect ran.exit_code == 2 and ran.stdout == ""
+  expect ran.stderr.contains("--all can't be used with --now")
+}
+
+test "an item's cells wrap under its first, whatever its material is called" with scenarios {
+  rows = "2026-05-04 09:00,apply,A1:E1,pâte\u{1b}\n2026-05-04 09:05,remove,B1\n2026-05-04 09:05,remove,D1"
+  ran = run_on(rows, "--now '2026-05-04 09:10' -w 57", "pâte\u{1b},compress,1h,none,1d,1")
+  expect ran.stdout.contains("""
+    Remove
+      by 2026-05-04 10:00, pâte\u{fffd} of line 2 (3 cells): A1, C1,
+                                                      E1
+
+    """)
+}

@@ -1,0 +1,28 @@
+// Gathers the regions' needs into the items of a work list.
+import ./grid { Area }
+import ./needs { Need }
+import ./regions
+import ./survey { Dossier }
+import ./times { Second }
+
+// One need, and all the cells that have it.
+pub data Item { need: Need, outline: List<Area> }
+
+fn order_in_section(need: Need) -> (Second, Int) {
+  match need {
+    :remove(chore) | :rinse(chore) => (chore.deadline, chore.line)
+  }
+}
+
+pub fn draw_up(wall: [Dossier]) -> List<Item> {
+  var groups = Map<Need, List<Area>>()
+  for dossier in wall {
+    for need in needs.of(dossier) {
+      groups.get_or_insert(need, []).extend(dossier.region.patches)
+    }
+  }
+
+  var items = groups.map((need, patches) => Item { need, outline: regions.outline_of(patches) })
+  items.sort_by(item => order_in_section(item.need))
+  items
+}
