@@ -11,7 +11,7 @@ pub data Breach { actual: Duration, limit: Duration }
 pub data Repeat { count: Int, limit: Int }
 
 // A step from which the wall needs time to dry.
-data Wetting { step: Size, drying_time: Duration }
+pub data Wetting { step: Size, drying_time: Duration }
 
 // A Size here is the other step of the history that's involved.
 pub type Problem =
@@ -104,7 +104,7 @@ spec fn are_wettings(wet: [Wetting], history: [Entry], laid: [Contact]) -> Bool 
 }
 
 // The wall starts to dry from a compress only when that's removed.
-fn wettings(history: [Entry], laid: [Contact]) -> List<Wetting> {
+pub fn wettings(history: [Entry], laid: [Contact]) -> List<Wetting> {
   proved require contacts.is_pairing(laid, history)
   claim are_wettings(result, history, laid)
 

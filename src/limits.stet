@@ -50,6 +50,8 @@ pub fn Shelf.find(self, name: Str?) -> read T {
   @by_name.get(only) else panic("a map has its own key")
 }
 
+pub fn Limits.coats_in_order(self) -> List<Coat> { @coats.by_name.values() }
+
 fn duration_in(row: Row, column: Str) -> Duration {
   text = row.required(column)
   if time.parse_duration(text) is some(duration) and duration >= 0s { return duration }

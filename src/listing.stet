@@ -1,5 +1,6 @@
 // Puts a work list into words.
 import printf
+import ./limits { Coat }
 import ./needs { Chore, Need }
 import ./report
 import ./times { Now }
@@ -8,12 +9,13 @@ import ./work_list { Item }
 // What a list is printed with, apart from its items.
 pub data Page { now: Now, left_out: Int, width: Int }
 
-type Section = remove | rinse
+type Section = remove | rinse | coat(Coat)
 
 fn Section.of(need: Need) -> Section {
   match need {
     :remove(_) => :remove
     :rinse(_) => :rinse
+    :coat(coat, _) => :coat(coat)
   }
 }
 
@@ -21,6 +23,7 @@ fn Section.title(self) -> Text {
   match self {
     :remove => "Remove"
     :rinse => "Rinse"
+    :coat(coat) => "Coat with {printf.replace_control_chars(coat.name)}"
   }
 }
 
@@ -33,6 +36,10 @@ fn describe_chore(chore: Chore, now: Now) -> Text {
 fn describe(need: Need, now: Now) -> Text {
   match need {
     :remove(chore) | :rinse(chore) => describe_chore(chore, now)
+    :coat(_, :now) => "  now"
+    :coat(_, :from(dry)) => "  from {now.format(dry)}"
+    :coat(_, :after_chores) => "  after the work above"
+    :coat(_, :no_more) => "  no more"
   }
 }
 
@@ -51,7 +58,11 @@ fn headline(page: Page) -> Text {
   "At {page.now.format(page.now.moment.seconds())}. Later lines left out: {page.left_out}."
 }
 
-pub fn print(items: [Item], page: Page) {
+fn sections(coats: [Coat]) -> List<Section> {
+  [Section.remove, Section.rinse] + coats.map(coat => Section.coat(coat))
+}
+
+pub fn print(items: [Item], coats: [Coat], page: Page) {
   report.print_lines([headline(page)])
-  for section in Section.all { report.print_lines(section_lines(section, items, page)) }
+  for section in sections(coats) { report.print_lines(section_lines(section, items, page)) }
 }

@@ -37,6 +37,9 @@ test "the list leaves out later lines, and marks what's overdue" with scenarios 
     Rinse
       by 2026-05-04 09:45, salt of line 2 (8 cells): A1:D2
 
+    Coat with lime
+      after the work above (12 cells): A1:D3
+
     """
   expect run_on(rows, "--now '2026-05-04 09:30'") == CommandResult { exit_code: 1, stdout }
 }
@@ -60,6 +63,11 @@ test "a rinse is owed from each cell's own removal, and doesn't count over a com
     ! was due 2026-05-04 09:40, salt of line 2 (3 cells): A1:B1, D1
       by 2026-05-04 09:45, salt of line 2 (3 cells): A2:B2, D2
 
+    Coat with lime
+      from 2026-05-06 09:10 (1 cell): C1
+      from 2026-05-06 09:15 (1 cell): C2
+      after the work above (8 cells): A1:B2, D1:E2
+
     """
   expect run_on(rows, "--now '2026-05-04 09:45'") == CommandResult { exit_code: 1, stdout }
 }
@@ -79,6 +87,10 @@ test "a forgotten compress is still listed after a newer one comes off" with sce
 
     Rinse
       by 2026-05-11 09:45, salt of line 3 (1 cell): B1
+
+    Coat with lime
+      from 2026-05-13 09:15 (1 cell): C1
+      after the work above (2 cells): A1:B1
 
     """
   expect run_on(rows, "--now '2026-05-11 09:30'") == CommandResult { exit_code: 1, stdout }
@@ -100,8 +112,42 @@ test "times are given in the offset that was asked for" with scenarios {
     Rinse
       by 2026-03-29 03:32:30+02:00, salt of line 2 (1 cell): A1
 
+    Coat with lime
+      after the work above (3 cells): A1:C1
+
     """
   expect run_on(rows, "--now '2026-03-29 03:05+02:00'") == CommandResult { exit_code: 1, stdout }
+}
+
+test "each coat has a section, and an old flag doesn't hold it back" with scenarios {
+  rows = """
+    2026-05-01 09:00,apply,A1:C1,salt
+    2026-05-01 09:45,remove,A1:C1,
+    2026-05-01 09:50,rinse,A1:B1,
+    2026-05-04 10:00,coat,B1:E1,lime
+    2026-05-05 10:00,coat,E1:F1,lime
+    2026-05-06 08:00,coat,G1,barium
+    """
+  stdout = """
+    At 2026-05-06 10:00. Later lines left out: 0.
+
+    Remove
+      nothing
+
+    Rinse
+      nothing
+
+    Coat with lime
+      now (5 cells): A1:D1, F1
+      from 2026-05-09 08:00 (1 cell): G1
+      no more (1 cell): E1
+
+    Coat with barium
+      now (6 cells): A1:F1
+      no more (1 cell): G1
+
+    """
+  expect run_on(rows, "--now '2026-05-06 10:00'", "barium,coat,,,3d,1") == CommandResult { stdout }
 }
 
 test "a time that isn't written like the log's is refused" with scenarios {
@@ -141,4 +187,38 @@ test "an item's cells wrap under its first, whatever its material is called" wit
                                                       E1
 
     """)
+}
+
+test "a log with no entries takes either kind of time, and has nothing to do" with scenarios {
+  now = each("2026-05-04 09:00", "2026-05-04 09:00+02:00")
+  stdout = "At {now}. Later lines left out: 0.\n"
+    + "\nRemove\n  nothing\n\nRinse\n  nothing\n\nCoat with lime\n  nothing\n"
+  expect run_on("", "--now '{now}'") == CommandResult { stdout }
+}
+
+test "a fraction of a second in a limit is rounded to the safe side" with scenarios {
+  rows = """
+    2026-05-04 09:00,apply,A1:C1,gel
+    2026-05-04 09:00:01,remove,B1:C1
+    2026-05-04 09:00:01,rinse,C1:D1,mist
+    """
+  stdout = """
+    At 2026-05-04 09:00:01. Later lines left out: 0.
+
+    Remove
+      by 2026-05-04 09:00:01, gel of line 2 (1 cell): A1
+
+    Rinse
+      by 2026-05-04 09:00:03, gel of line 2 (1 cell): B1
+
+    Coat with lime
+      from 2026-05-04 09:00:05 (2 cells): C1:D1
+      after the work above (2 cells): A1:B1
+
+    """
+  expect run_on(
+    rows,
+    "--now '2026-05-04 09:00:01'",
+    "gel,compress,1.9s,2.9s,3.1s,1\nmist,rinse,,,3.05s",
+  ) == CommandResult { exit_code: 1, stdout }
 }

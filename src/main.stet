@@ -6,7 +6,7 @@ import cli
 import io
 import printf
 import ./grid { Area, Cell }
-import ./limits
+import ./limits { Coat }
 import ./listing { Page }
 import ./report
 import ./sheet { BadSheet }
@@ -111,15 +111,16 @@ fn present(take wall: List<Dossier>, options: Options) -> Outcome {
   if wall.any(dossier => dossier.is_flagged()) { :flagged } else { :clear }
 }
 
-fn list_work(entries: [Entry], written_now: Str, options: Options) -> Outcome {
+fn list_work(entries: [Entry], coats: [Coat], written_now: Str, options: Options) -> Outcome {
   now = Now.parse(written_now, entries) catch bad {
     fail BadInput { messages: ["--now: {bad.message}"] }
   }
 
   done = work_log.up_to(entries, now.moment)
-  items = work_list.draw_up(survey.examine(done))
-  listing.print(items, Page { now, left_out: entries.size - done.size, width: options.width })
-  if items.is_empty() { :clear } else { :flagged }
+  items = work_list.draw_up(survey.examine(done), coats, now.moment.seconds())
+  page = Page { now, left_out: entries.size - done.size, width: options.width }
+  listing.print(items, coats, page)
+  if items.any(item => item.need is :remove(_) | :rinse(_)) { :flagged } else { :clear }
 }
 
 fn run(options: Options) -> Outcome {
@@ -140,7 +141,7 @@ fn run(options: Options) -> Outcome {
   claim if succeeds and options.now is none { last present returned outcome and outcome == result }
 
   // With --now, the work list takes the report's place.
-  claim before list_work(entries, written_now, asked) {
+  claim before list_work(entries, _, written_now, asked) {
     last work_log.parse returned parsed
       and parsed == entries
       and options.now == written_now
@@ -159,7 +160,10 @@ fn run(options: Options) -> Outcome {
 
   lab = load(options.limits, text => limits.parse(text))
   entries = load(options.log, text => work_log.parse(text, lab))
-  if options.now is some(written_now) { return list_work(entries, written_now, options) }
+  if options.now is some(written_now) {
+    return list_work(entries, lab.coats_in_order(), written_now, options)
+  }
+
   present(survey.examine(entries), options)
 }
 
