@@ -33,6 +33,22 @@ pub fn Area.overlaps(self, other: Area) -> Bool {
   @columns.overlaps(other.columns) and @rows.overlaps(other.rows)
 }
 
+fn Span.intersection(self, other: Span) -> Span? {
+  if not @overlaps(other) { return none }
+  Span { start: max(@start, other.start), end: min(@end, other.end) }
+}
+
+pub fn Area.intersection(self, other: Area) -> Area? {
+  claim every cell: Cell {
+    (result is some(shared) and shared.has(cell)) == (@has(cell) and other.has(cell))
+  }
+
+  Area {
+    columns: try @columns.intersection(other.columns),
+    rows: try @rows.intersection(other.rows),
+  }
+}
+
 pub fn Area.cell_count(self) -> i128 { i128(@columns.length()) * i128(@rows.length()) }
 
 // Columns are named A to Z, then AA, AB and so on.

@@ -40,6 +40,7 @@ fn describe(need: Need, now: Now) -> Text {
     :coat(_, :from(dry)) => "  from {now.format(dry)}"
     :coat(_, :after_chores) => "  after the work above"
     :coat(_, :no_more) => "  no more"
+    :coat(_, :untreated) => "  untreated"
   }
 }
 

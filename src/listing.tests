@@ -222,3 +222,50 @@ test "a fraction of a second in a limit is rounded to the safe side" with scenar
     "gel,compress,1.9s,2.9s,3.1s,1\nmist,rinse,,,3.05s",
   ) == CommandResult { exit_code: 1, stdout }
 }
+
+test "--at lists just its own cells, and those that no work has reached" with scenarios {
+  rows = """
+    2026-05-04 09:00,apply,A1:D2,pulp
+    2026-05-04 10:30,remove,B1:E2,
+    2026-05-05 09:00,apply,F1:F3,salt
+    """
+  stdout = """
+    At 2026-05-04 12:00. Later lines left out: 1.
+
+    Remove
+      nothing
+
+    Rinse
+      nothing
+
+    Coat with lime
+      now (1 cell): E2
+      from 2026-05-05 10:30 (2 cells): C2:D2
+      untreated (5 cells): F2, C3:F3
+
+    """
+  expect run_on(rows, "--now '2026-05-04 12:00' --at C2:F3") == CommandResult { stdout }
+}
+
+test "--at may be far too large to visit each cell" with scenarios {
+  rows = """
+    2026-05-04 09:00,apply,B2,salt
+    """
+  stdout = """
+    At 2026-05-04 09:00. Later lines left out: 0.
+
+    Remove
+      by 2026-05-04 09:20, salt of line 2 (1 cell): B2
+
+    Rinse
+      nothing
+
+    Coat with lime
+      after the work above (1 cell): B2
+      untreated (38171582664672856182841733532713 cells): A1:ZZZZZZZZZZZ1, A2, C2:ZZZZZZZZZZZ2,
+                                                          A3:ZZZZZZZZZZZ9999999999999999
+
+    """
+  expect run_on(rows, "--now '2026-05-04 09:00' --at A1:ZZZZZZZZZZZ9999999999999999")
+    == CommandResult { exit_code: 1, stdout }
+}

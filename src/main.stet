@@ -117,7 +117,7 @@ fn list_work(entries: [Entry], coats: [Coat], written_now: Str, options: Options
   }
 
   done = work_log.up_to(entries, now.moment)
-  items = work_list.draw_up(survey.examine(done), coats, now.moment.seconds())
+  items = work_list.draw_up(done, coats, now.moment.seconds(), options.at)
   page = Page { now, left_out: entries.size - done.size, width: options.width }
   listing.print(items, coats, page)
   if items.any(item => item.need is :remove(_) | :rinse(_)) { :flagged } else { :clear }

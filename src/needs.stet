@@ -9,7 +9,7 @@ import ./times { Second }
 pub data Chore { deadline: Second, line: Int, material: Text }
 
 // When a coat may go on.
-pub type Readiness = now | from(Second) | after_chores | no_more
+pub type Readiness = now | from(Second) | after_chores | no_more | untreated
 
 pub type Need = remove(Chore) | rinse(Chore) | coat(Coat, Readiness)
 

@@ -19,6 +19,12 @@ pub fn Region.reaches(self, area: Area) -> Bool {
   @patches.any(patch => patch.overlaps(area))
 }
 
+// With no area, this returns all of the patches.
+pub fn Region.patches_in(self, area: Area?) -> List<Area> {
+  bounds = area else return @patches
+  @patches.filter_map(patch => patch.intersection(bounds))
+}
+
 pub fn Region.cell_count(self) -> i128 { @patches.sum(patch => patch.cell_count()) }
 
 pub spec fn cover_at(areas: [Area], cell: Cell) -> List<Int> {
@@ -305,4 +311,12 @@ pub fn outline_of(patches: [Area]) -> List<Area> {
   }
 
   joined_downward(joined_across(patches))
+}
+
+// Outlines the cells of an area that are in none of the others.
+pub fn outline_without(area: Area, others: [Area]) -> List<Area> {
+  areas = [area] + others.filter_map(other => other.intersection(area))
+  divided = divide(areas)
+  rest = divided.first_where(region => region.cover == [0]) else return []
+  rest.outline()
 }

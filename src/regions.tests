@@ -59,3 +59,13 @@ test "several regions are outlined by each row's runs, joined downward" (
   cells = wall_cells().filter(cell => patches.any(patch => patch.has(cell)))
   expect outline_of(patches) == plain_outline(cells)
 }
+
+test "what's left of an area is outlined as a region is" (
+  place: Corners,
+  rectangles: List<Corners>,
+) {
+  others = rectangles.map(corners => corners.area())
+  cells =
+    wall_cells().filter(cell => place.area().has(cell) and not others.any(other => other.has(cell)))
+  expect outline_without(place.area(), others) == plain_outline(cells)
+}
