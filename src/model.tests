@@ -18,7 +18,7 @@ pub table Job | verb: Verb | material: Str | contact: Int | drying: Int | most: 
   silicate    | :coat      | "silicate"    | 0            | 30          | 1
 }
 
-const minutes_to_rinse_salt = 30
+pub const minutes_to_rinse_salt = 30
 
 // Times come in steps of ten minutes, so that they often tie or meet a limit exactly.
 pub type Tick = Int where 0 <= it <= 30
@@ -93,9 +93,10 @@ fn Spot.treat(edit self, event: Event) {
   }
 }
 
-fn replay(log: [Work], cell: Cell) -> Spot {
+// Returns the cell as it is at the last tick, when rinses may still be to come.
+pub fn replay_up_to(log: [Work], cell: Cell, last: Tick) -> Spot {
   var spot = Spot {}
-  for tick in 0..=30 {
+  for tick in 0..=last {
     for at, work in log {
       if work.tick == tick and work.corners.area().has(cell) {
         spot.treat(Event { line: at + 2, minute: tick * 10, job: work.job })
@@ -103,6 +104,11 @@ fn replay(log: [Work], cell: Cell) -> Spot {
     }
   }
 
+  spot
+}
+
+fn replay(log: [Work], cell: Cell) -> Spot {
+  var spot = replay_up_to(log, cell, 30)
   spot.give_up_rinsing()
   for compress in copy spot.lying { spot.flag(compress, :no_removal) }
   spot

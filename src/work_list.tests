@@ -1,0 +1,150 @@
+// Compares the printed work list with one that the model makes, a cell at a time, and with the
+// report that's printed once its advice has been taken.
+import server/scenarios { CommandResult, run_command, write_file }
+import ./grid { Cell }
+import ./helpers { Corners, limits_text, log_header, plain_outline, wall_cells }
+import ./main
+import ./model { Job, Spot, Tick, Work }
+
+fn run_on(rows: Str, options: Str) -> CommandResult {
+  write_file("limits.csv", limits_text)
+  write_file("log.csv", log_header + rows)
+  run_command("log.csv --limits limits.csv --width 999 {options}")
+}
+
+fn time_at(minute: Int) -> Text {
+  "2026-05-04 {(minute / 60).zero_pad(2)}:{(minute % 60).zero_pad(2)}"
+}
+
+// The start of an item's line, and its place in its section.
+data Label { order: (Int, Int), words: Text }
+
+fn chore_label(compress: model.Event, minutes_allowed: Int, now: Int) -> Label {
+  due = compress.minute + minutes_allowed
+  opening = if due < now { "! was due" } else { "  by" }
+  words = "{opening} {time_at(due)}, {compress.job.material} of line {compress.line}"
+  Label { order: (due, compress.line), words }
+}
+
+fn coat_label(spot: Spot, coat: Job, now: Int) -> Label {
+  if spot.done.is_empty() { return Label { order: (5, 0), words: "  untreated" } }
+  if spot.done.count(event => event.job == coat) >= coat.most {
+    return Label { order: (4, 0), words: "  no more" }
+  }
+
+  if spot.lying.size + spot.unrinsed.size > 0 {
+    return Label { order: (3, 0), words: "  after the work above" }
+  }
+
+  var dry = now
+  while spot.wet.any(event => dry - event.minute < event.job.drying) { dry += 10 }
+  Label { order: (1, dry), words: if dry == now { "  now" } else { "  from {time_at(dry)}" } }
+}
+
+fn section(title: Str, spots: [(Cell, Spot)], labels_of: fn(Spot) -> List<Label>) -> Text {
+  var text = ""
+  labels = Set.of(spots.flat_map(((_, spot)) => labels_of(spot))).keys()
+  for label in labels.sorted_by(label => label.order) {
+    cells = spots.filter(((_, spot)) => labels_of(spot).has(label)).map(((cell, _)) => cell)
+    names = plain_outline(cells).map(area => area.name()).join(", ")
+    text.add("{label.words} ({cells.size.with_noun("cell")}): {names}\n")
+  }
+
+  "\n{title}\n{if text.is_empty() { "  nothing\n" } else { text }}"
+}
+
+fn modeled_list(log: [Work], tick: Tick, place: Area?) -> CommandResult {
+  now = tick * 10
+  var spots = List<(Cell, Spot)>()
+  for cell in wall_cells() {
+    spot = model.replay_up_to(log, cell, tick)
+    if place?.has(cell) else (not spot.done.is_empty()) { spots.push((cell, spot)) }
+  }
+
+  var stdout = "At {time_at(now)}. Later lines left out: {log.count(work => work.tick > tick)}.\n"
+  stdout += section("Remove", spots, spot => {
+    spot.lying.map(compress => chore_label(compress, compress.job.contact, now))
+  })
+
+  stdout += section("Rinse", spots, spot => {
+    spot.unrinsed.map(compress => chore_label(compress, model.minutes_to_rinse_salt, now))
+  })
+
+  for coat in [Job.lime, Job.silicate] {
+    stdout += section("Coat with {coat.material}", spots, spot => [coat_label(spot, coat, now)])
+  }
+
+  has_chores = spots.any(((_, spot)) => spot.lying.size + spot.unrinsed.size > 0)
+  CommandResult { exit_code: if has_chores { 1 } else { 0 }, stdout }
+}
+
+fn expect_as_modeled(log: [Work], tick: Tick, place: Area?) {
+  at = if place is some(area) { "--at {area}" } else { "" }
+  scenarios.run(main.main, autostart: false, () => {
+    expect run_on(model.rows_of(log), "--now '{time_at(tick * 10)}' {at}")
+      == modeled_list(log, tick, place)
+  })
+}
+
+fn in_one_cell(jobs: [(Tick, Job)]) -> List<Work> {
+  corners = Corners { columns: (0, 0), rows: (0, 0) }
+  jobs.map(((tick, job)) => Work { tick, job, corners })
+}
+
+test "the printed list is the model's" (log: List<Work>, tick: Tick, place: Corners?)
+    with scenarios {
+  expect_as_modeled(log, tick, place?.area())
+}
+
+test "work that piles up in one cell is listed as the model says" (
+  jobs: List<(Tick, Job)>,
+  tick: Tick,
+) with scenarios {
+  expect_as_modeled(in_one_cell(jobs), tick, none)
+}
+
+fn flags_in_report(rows: Str) -> List<Text> {
+  report = run_on(rows, "--at A1").stdout
+  report.lines().filter(line => line.starts_with("    ! ")).map(line => copy line)
+}
+
+// Reads the first minute at which a list of one cell allows a coat.
+fn allowed_from(list: Str, coat: Str, now: Int) -> Int? {
+  item = list.cut_text("Coat with {coat}\n").1 else panic("each coat has a section")
+  if item.starts_with("  now") or item.starts_with("  untreated") { return now }
+  clock = try item.strip_prefix("  from 2026-05-04 ")
+  (some(hours), some(minutes)) =
+    (clock[..2].to_int(), clock[3..5].to_int()) else panic("a time follows")
+  hours * 60 + minutes
+}
+
+test "a coat gains no flag from its listed time on, and is too soon before it" (
+  jobs: List<(Tick, Job)>,
+  tick: Tick,
+  tidies_up: Bool,
+  delay: u8,
+) with scenarios {
+  var done = jobs.filter(job => job.0 <= tick)
+  if tidies_up {
+    // Few generated logs leave a cell with nothing to remove or rinse.
+    done.grow_by(done.count(job => job.1.verb == :apply), (tick, :remove_all))
+    done.push((tick, :water))
+  }
+
+  now = tick * 10
+  rows = model.rows_of(in_one_cell(done))
+  scenarios.run(main.main, autostart: false, () => {
+    list = run_on(rows, "--now '{time_at(now)}' --at A1").stdout
+    old_flags = flags_in_report(rows)
+    for coat in ["lime", "silicate"] {
+      first = allowed_from(list, coat, now) else continue
+      expect flags_in_report("{rows}\n{time_at(first + delay)},coat,A1,{coat}") == old_flags
+      expect flags_in_report("{rows}\n{time_at(first)},coat,A1,{coat}") == old_flags
+      if first == now { continue }
+
+      hasty = flags_in_report("{rows}\n{time_at(first - 1)}:59,coat,A1,{coat}")
+      expect hasty.size == old_flags.size + 1
+      expect hasty[old_flags.size].starts_with("    ! too soon")
+    }
+  })
+}
