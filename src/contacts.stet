@@ -56,6 +56,15 @@ pub spec fn is_pairing(laid: [Contact], history: [Entry]) -> Bool {
     }
 }
 
+pub proof fn has_one_contact_per_step(laid: [Contact], history: [Entry]) {
+  require is_pairing(laid, history)
+  claim every contact in laid {
+    every other in laid {
+      if other.step == contact.step { other == contact }
+    }
+  }
+}
+
 // No removal ends both a compress and another that was laid over it after its time had run out.
 pub spec fn borrows_no_removal(laid: [Contact], history: [Entry]) -> Bool {
   every under in laid {

@@ -112,6 +112,8 @@ fn present(take wall: List<Dossier>, options: Options) -> Outcome {
 }
 
 fn list_work(entries: [Entry], coats: [Coat], written_now: Str, options: Options) -> Outcome {
+  proved require work_log.is_in_order(entries)
+
   now = Now.parse(written_now, entries) catch bad {
     fail BadInput { messages: ["--now: {bad.message}"] }
   }

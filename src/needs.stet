@@ -2,6 +2,7 @@
 import ./contacts { Contact }
 import ./findings
 import ./limits { Coat }
+import ./owed
 import ./survey { Dossier }
 import ./times { Second }
 
@@ -22,6 +23,9 @@ fn chore_for(dossier: Dossier, contact: Contact, since: Size, limit: Duration) -
 }
 
 fn removals(dossier: Dossier) -> List<Chore> {
+  claim every chore: Chore { result.has(chore) == owed.is_removal(chore, dossier) }
+  claim (result.size > 0) == any contact in dossier.contacts { contact.removal is none }
+
   var chores = List<Chore>()
   for contact in dossier.contacts {
     if contact.removal is none {
@@ -33,12 +37,31 @@ fn removals(dossier: Dossier) -> List<Chore> {
 }
 
 // A rinse is still owed where the report would say that it never came.
-fn rinses(dossier: Dossier) -> List<Chore> {
-  var unrinsed = Set<Size>()
-  for finding in dossier.findings {
-    if finding.problem is :never_rinsed { unrinsed.add(finding.step) }
+fn unrinsed_steps(dossier: Dossier) -> Set<Size> {
+  proved require dossier.is_judged()
+  claim every contact in dossier.contacts {
+    result.has(contact.step) == owed.awaits_rinse(contact, dossier)
   }
 
+  var steps = Set<Size>()
+  for finding in dossier.findings {
+    if finding.problem is :never_rinsed { steps.add(finding.step) }
+  }
+
+  proof contacts.has_one_contact_per_step(dossier.contacts, dossier.history)
+  prove every step: Size {
+    steps.has(step) == dossier.findings.has(findings.Finding { step, problem: :never_rinsed })
+  }
+
+  steps
+}
+
+fn rinses(dossier: Dossier) -> List<Chore> {
+  proved require dossier.is_judged()
+  claim every chore: Chore { result.has(chore) == owed.is_rinse(chore, dossier) }
+  claim (result.size > 0) == any contact in dossier.contacts { owed.awaits_rinse(contact, dossier) }
+
+  unrinsed = unrinsed_steps(dossier)
   var chores = List<Chore>()
   for contact in dossier.contacts {
     removal = contact.removal else continue
@@ -53,6 +76,11 @@ fn rinses(dossier: Dossier) -> List<Chore> {
 
 // Returns when the last of the region's wettings has dried, or none if it was never wet.
 fn dry_from(dossier: Dossier) -> Second? {
+  proved require contacts.is_pairing(dossier.contacts, dossier.history)
+  claim every second: Int {
+    owed.is_dry_at(second, dossier) == not (result is some(dry) and dry > second)
+  }
+
   findings.wettings(dossier.history, dossier.contacts)
     .map(wet => times.first_second_after(dossier.history[wet.step].time, wet.drying_time))
     .max()
@@ -63,12 +91,20 @@ fn has_had_enough(dossier: Dossier, coat: Coat) -> Bool {
 }
 
 fn readiness(dossier: Dossier, coat: Coat, has_chores: Bool, now: Second) -> Readiness {
+  proved require dossier.is_judged(), has_chores == owed.has_chores(dossier)
+  claim every other: Readiness {
+    owed.is_readiness(other, coat, dossier, now) == (other == result)
+  }
+
   if has_had_enough(dossier, coat) { return :no_more }
   if has_chores { return :after_chores }
   if dry_from(dossier) is some(dry) and dry > now { :from(dry) } else { :now }
 }
 
 pub fn of(dossier: Dossier, coats: [Coat], now: Second) -> List<Need> {
+  proved require dossier.is_judged()
+  claim every need: Need { result.has(need) == owed.is_need(need, dossier, coats, now) }
+
   chores = removals(dossier).map(chore => Need.remove(chore))
     + rinses(dossier).map(chore => Need.rinse(chore))
   has_chores = not chores.is_empty()

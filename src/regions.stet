@@ -21,6 +21,10 @@ pub fn Region.reaches(self, area: Area) -> Bool {
 
 // With no area, this returns all of the patches.
 pub fn Region.patches_in(self, area: Area?) -> List<Area> {
+  claim every cell: Cell {
+    result.any(patch => patch.has(cell)) == (@has(cell) and (area?.has(cell) else true))
+  }
+
   bounds = area else return @patches
   @patches.filter_map(patch => patch.intersection(bounds))
 }
@@ -313,9 +317,29 @@ pub fn outline_of(patches: [Area]) -> List<Area> {
   joined_downward(joined_across(patches))
 }
 
+proof fn only_first_covers(cell: Cell, areas: [Area], count: Int) {
+  require 1 <= count <= areas.size
+  claim if areas[0].has(cell) and every i in 1..count { not areas[i].has(cell) } {
+    range_list(0, count).filter(i => areas[i].has(cell)) == [0]
+  }
+
+  if count > 1 { only_first_covers(cell, areas, count - 1) }
+}
+
 // Outlines the cells of an area that are in none of the others.
 pub fn outline_without(area: Area, others: [Area]) -> List<Area> {
+  claim every cell: Cell {
+    result.any(part => part.has(cell))
+      == (area.has(cell) and not others.any(other => other.has(cell)))
+  }
+
   areas = [area] + others.filter_map(other => other.intersection(area))
+  prove every cell: Cell {
+    (cover_at(areas, cell) == [0]) == (area.has(cell) and not others.any(other => other.has(cell)))
+  } by {
+    only_first_covers(cell, areas, areas.size)
+  }
+
   divided = divide(areas)
   rest = divided.first_where(region => region.cover == [0]) else return []
   rest.outline()

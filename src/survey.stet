@@ -64,6 +64,15 @@ spec fn Dossier.is_truthful(self, wall: [Dossier]) -> Bool {
   }
 }
 
+// The contacts and the findings are right, as far as the region's own history can show.
+pub spec fn Dossier.is_judged(self) -> Bool {
+  opaque
+  @is_complete() and every finding in @findings {
+    finding.problem is :stray_removal
+      or grounds.shows(finding.problem, finding.step, @history, @contacts)
+  }
+}
+
 fn dossier_of(entries: [Entry], number: Int, region: Region) -> Dossier {
   claim result.region == region and result.history == region.cover.map(at => entries[at])
   claim result.is_complete()
@@ -160,6 +169,7 @@ pub fn examine(entries: [Entry]) -> List<Dossier> {
   claim every dossier in result { dossier.is_complete() }
   claim every dossier in result { dossier.flags_strays(result) }
   claim every dossier in result { dossier.is_truthful(result) }
+  claim every dossier in result { dossier.is_judged() }
 
   // Time never runs backward in a history, so no contact time is negative.
   claim every cell: Cell {

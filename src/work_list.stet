@@ -22,6 +22,8 @@ fn order_in_section(need: Need) -> (Int, Int) {
 }
 
 fn treated_items(wall: [Dossier], coats: [Coat], now: Second, area: Area?) -> List<Item> {
+  proved require every dossier in wall { dossier.is_judged() }
+
   var groups = Map<Need, List<Area>>()
   for dossier in wall {
     patches = dossier.region.patches_in(area)
