@@ -1,4 +1,5 @@
 // Puts a work list into words.
+import io
 import printf
 import ./limits { Coat }
 import ./needs { Chore, Need }
@@ -50,9 +51,21 @@ fn item_line(item: Item, page: Page) -> Text {
 }
 
 fn section_lines(section: Section, items: [Item], page: Page) -> List<Text> {
+  claim every item in items {
+    if Section.of(item.need) == section { result.has(item_line(item, page)) }
+  }
+
   listed = items.filter(item => Section.of(item.need) == section).map(item => item_line(item, page))
   heading: List<Text> = ["", section.title()]
   heading + if listed.is_empty() { ["  nothing"] } else { listed }
+}
+
+fn print_section(section: Section, items: [Item], page: Page) {
+  claim if succeeds {
+    io.printed() == report.page_of(section_lines(section, items, page))
+  }
+
+  report.print_lines(section_lines(section, items, page))
 }
 
 fn headline(page: Page) -> Text {
@@ -60,10 +73,17 @@ fn headline(page: Page) -> Text {
 }
 
 fn sections(coats: [Coat]) -> List<Section> {
+  claim result.has(:remove) and result.has(:rinse)
+  claim every coat in coats { result.has(:coat(coat)) }
+
   [Section.remove, Section.rinse] + coats.map(coat => Section.coat(coat))
 }
 
 pub fn print(items: [Item], coats: [Coat], page: Page) {
+  claim if succeeds {
+    every section in sections(coats) { print_section(section, items, page) returned _ }
+  }
+
   report.print_lines([headline(page)])
-  for section in sections(coats) { report.print_lines(section_lines(section, items, page)) }
+  for section in sections(coats) { print_section(section, items, page) }
 }

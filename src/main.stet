@@ -114,6 +114,22 @@ fn present(take wall: List<Dossier>, options: Options) -> Outcome {
 fn list_work(entries: [Entry], coats: [Coat], written_now: Str, options: Options) -> Outcome {
   proved require work_log.is_in_order(entries)
 
+  // The list is drawn up from just the lines up to the time that was read, as it was asked for.
+  claim before work_list.draw_up(done, listed_coats, second, area) {
+    last Now.parse(text: written_now) returned now
+      and done == entries.filter(entry => entry.time <= now.moment)
+      and second == now.moment.seconds()
+      and listed_coats == coats
+      and area == options.at
+  }
+
+  // It's printed, and the exit code says whether it has anything to remove or rinse.
+  claim if succeeds {
+    last work_list.draw_up returned items
+      and listing.print(items: items, coats: coats) returned _
+      and result.exit_code == if items.any(item => item.need is not :coat(_, _)) { 1 } else { 0 }
+  }
+
   now = Now.parse(written_now, entries) catch bad {
     fail BadInput { messages: ["--now: {bad.message}"] }
   }
@@ -143,9 +159,11 @@ fn run(options: Options) -> Outcome {
   claim if succeeds and options.now is none { last present returned outcome and outcome == result }
 
   // With --now, the work list takes the report's place.
-  claim before list_work(entries, _, written_now, asked) {
+  claim before list_work(entries, coats, written_now, asked) {
     last work_log.parse returned parsed
       and parsed == entries
+      and last limits.parse returned lab
+      and coats == lab.coats_in_order()
       and options.now == written_now
       and identical(asked, options)
   }

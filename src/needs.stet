@@ -104,6 +104,7 @@ fn readiness(dossier: Dossier, coat: Coat, has_chores: Bool, now: Second) -> Rea
 pub fn of(dossier: Dossier, coats: [Coat], now: Second) -> List<Need> {
   proved require dossier.is_judged()
   claim every need: Need { result.has(need) == owed.is_need(need, dossier, coats, now) }
+  claim owed.has_one_answer_each(coats, dossier, now)
 
   chores = removals(dossier).map(chore => Need.remove(chore))
     + rinses(dossier).map(chore => Need.rinse(chore))

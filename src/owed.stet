@@ -83,3 +83,13 @@ pub spec fn is_need(need: Need, dossier: Dossier, coats: [Coat], now: Int) -> Bo
     :coat(coat, readiness) => coats.has(coat) and is_readiness(readiness, coat, dossier, now)
   }
 }
+
+pub spec fn has_one_answer_each(coats: [Coat], dossier: Dossier, now: Int) -> Bool {
+  every coat in coats {
+    any answer: Readiness {
+      is_need(:coat(coat, answer), dossier, coats, now) and every other: Readiness {
+        if is_need(:coat(coat, other), dossier, coats, now) { other == answer }
+      }
+    }
+  }
+}

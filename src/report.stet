@@ -117,7 +117,7 @@ fn region_lines(dossier: Dossier, width: Int) -> List<Text> {
   lines
 }
 
-spec fn page_of(lines: [Text]) -> [u8] { lines.flat_map(line => "{line}\n".bytes) }
+pub spec fn page_of(lines: [Text]) -> [u8] { lines.flat_map(line => "{line}\n".bytes) }
 
 pub fn print_lines(lines: [Text]) {
   claim if succeeds { io.printed() == page_of(lines) }

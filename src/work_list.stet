@@ -1,7 +1,8 @@
 // Gathers the regions' needs into the items of a work list.
-import ./grid { Area }
+import ./grid { Area, Cell }
 import ./limits { Coat }
-import ./needs { Need }
+import ./needs { Need, Readiness }
+import ./owed
 import ./regions
 import ./survey { Dossier }
 import ./times { Second }
@@ -9,6 +10,24 @@ import ./work_log { Entry }
 
 // One need, and all the cells that have it.
 pub data Item { need: Need, outline: List<Area> }
+
+spec fn Item.has(self, cell: Cell) -> Bool { @outline.any(area => area.has(cell)) }
+
+spec fn lists(items: [Item], need: Need, cell: Cell) -> Bool {
+  any item in items { item.need == need and item.has(cell) }
+}
+
+spec fn is_asked_about(cell: Cell, area: Area?) -> Bool { area?.has(cell) else true }
+
+spec fn is_needed_at(cell: Cell, need: Need, wall: [Dossier], coats: [Coat], now: Int) -> Bool {
+  any dossier in wall {
+    dossier.region.has(cell) and owed.is_need(need, dossier, coats, now)
+  }
+}
+
+spec fn is_untreated(cell: Cell, entries: [Entry], area: Area?) -> Bool {
+  area is some(bounds) and bounds.has(cell) and not entries.any(entry => entry.area.has(cell))
+}
 
 fn order_in_section(need: Need) -> (Int, Int) {
   match need {
@@ -21,20 +40,80 @@ fn order_in_section(need: Need) -> (Int, Int) {
   }
 }
 
+type PatchesByNeed = Map<Need, List<Area>>
+
+spec fn is_filed(groups: PatchesByNeed, need: Need, cell: Cell) -> Bool {
+  groups.get(need) is some(patches) and patches.any(patch => patch.has(cell))
+}
+
+fn file_patches(edit groups: PatchesByNeed, their_needs: [Need], patches: [Area]) {
+  proved require patches.size > 0, every _, filed in groups { filed.size > 0 }
+  claim every _, filed in groups { filed.size > 0 }
+  claim every need: Need {
+    every cell: Cell {
+      is_filed(groups, need, cell)
+        == (is_filed(old groups, need, cell)
+          or (their_needs.has(need) and patches.any(patch => patch.has(cell))))
+    }
+  }
+
+  for need in their_needs { groups.get_or_insert(need, []).extend(patches) }
+}
+
 fn treated_items(wall: [Dossier], coats: [Coat], now: Second, area: Area?) -> List<Item> {
   proved require every dossier in wall { dossier.is_judged() }
+  claim every need: Need {
+    every cell: Cell {
+      lists(result, need, cell)
+        == (is_asked_about(cell, area) and is_needed_at(cell, need, wall, coats, now))
+    }
+  }
 
-  var groups = Map<Need, List<Area>>()
-  for dossier in wall {
+  claim every item in result { item.outline.size > 0 }
+  claim every need: Need { result.count(item => item.need == need) <= 1 }
+  claim every dossier in wall {
+    every cell: Cell {
+      if dossier.region.has(cell) and is_asked_about(cell, area) {
+        owed.has_one_answer_each(coats, dossier, now)
+      }
+    }
+  }
+
+  var groups = PatchesByNeed()
+  for at, dossier in wall {
+    invariant every _, filed in groups { filed.size > 0 }
+    invariant every done in wall[..at] {
+      every cell: Cell {
+        if done.region.has(cell) and is_asked_about(cell, area) {
+          owed.has_one_answer_each(coats, done, now)
+        }
+      }
+    }
+
+    invariant every need: Need {
+      every cell: Cell {
+        is_filed(groups, need, cell)
+          == (is_asked_about(cell, area) and is_needed_at(cell, need, wall[..at], coats, now))
+      }
+    }
+
     patches = dossier.region.patches_in(area)
-    if patches.is_empty() { continue }
-    for need in needs.of(dossier, coats, now) { groups.get_or_insert(need, []).extend(patches) }
+    if not patches.is_empty() {
+      file_patches(edit groups, needs.of(dossier, coats, now), patches)
+    }
   }
 
   groups.map((need, patches) => Item { need, outline: regions.outline_of(patches) })
 }
 
 fn untreated_items(entries: [Entry], coats: [Coat], area: Area) -> List<Item> {
+  claim every item in result { item.need is :coat(_, :untreated) and item.outline.size > 0 }
+  claim every coat in coats {
+    every cell: Cell {
+      lists(result, :coat(coat, :untreated), cell) == is_untreated(cell, entries, area)
+    }
+  }
+
   outline = regions.outline_without(area, entries.map(entry => entry.area))
   if outline.is_empty() { return [] }
   coats.map(coat => Item { need: :coat(coat, :untreated), outline })
@@ -43,6 +122,50 @@ fn untreated_items(entries: [Entry], coats: [Coat], area: Area) -> List<Item> {
 // Lists what these entries leave to be done in one area, or else on the whole wall.
 pub fn draw_up(entries: [Entry], coats: [Coat], now: Second, area: Area?) -> List<Item> {
   proved require work_log.is_in_order(entries)
+
+  // Each need is listed once, at just the cells that have it and were asked about.
+  claim before survey.examine(surveyed) { surveyed == entries }
+  claim last survey.examine returned wall and every need: Need {
+    every cell: Cell {
+      if need is not :coat(_, :untreated) {
+        lists(result, need, cell)
+          == (is_asked_about(cell, area) and is_needed_at(cell, need, wall, coats, now))
+      }
+    }
+  }
+
+  claim every need: Need {
+    if need is not :coat(_, :untreated) { result.count(item => item.need == need) <= 1 }
+  }
+
+  claim every coat in coats {
+    every cell: Cell {
+      lists(result, :coat(coat, :untreated), cell) == is_untreated(cell, entries, area)
+    }
+  }
+
+  claim every item in result { item.outline.size > 0 }
+
+  // Each coat has an answer for every treated cell that was asked about, and never two.
+  claim every coat in coats {
+    every cell: Cell {
+      if is_asked_about(cell, area) and entries.any(entry => entry.area.has(cell)) {
+        any answer: Readiness { lists(result, :coat(coat, answer), cell) }
+      }
+    }
+  }
+
+  claim every coat in coats {
+    every cell: Cell {
+      every answer: Readiness {
+        every other: Readiness {
+          if lists(result, :coat(coat, answer), cell) and lists(result, :coat(coat, other), cell) {
+            answer == other
+          }
+        }
+      }
+    }
+  }
 
   var items = treated_items(survey.examine(entries), coats, now, area)
   if area is some(bounds) { items += untreated_items(entries, coats, bounds) }

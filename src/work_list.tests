@@ -1,7 +1,6 @@
 // Compares the printed work list with one that the model makes, a cell at a time, and with the
 // report that's printed once its advice has been taken.
 import server/scenarios { CommandResult, run_command, write_file }
-import ./grid { Cell }
 import ./helpers { Corners, limits_text, log_header, plain_outline, wall_cells }
 import ./main
 import ./model { Job, Spot, Tick, Work }
