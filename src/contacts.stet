@@ -65,6 +65,43 @@ pub proof fn has_one_contact_per_step(laid: [Contact], history: [Entry]) {
   }
 }
 
+pub spec fn has_one_more_coat(history: [Entry], longer: [Entry]) -> Bool {
+  longer.size == history.size + 1
+    and longer[history.size].action is :coat(_)
+    and every step, entry in history { longer[step] == entry }
+}
+
+// A coat changes no contact. Each depends on the newer ones, so this works back from the newest.
+pub proof fn coat_keeps_pairing(
+  laid: [Contact],
+  history: [Entry],
+  relaid: [Contact],
+  longer: [Entry],
+  first: Int,
+) {
+  require is_pairing(laid, history), is_pairing(relaid, longer), has_one_more_coat(history, longer)
+  claim every contact in laid { contact.step < first or relaid.has(contact) }
+  claim every contact in relaid { contact.step < first or laid.has(contact) }
+  decreases history.size - first
+
+  if first < history.size {
+    coat_keeps_pairing(laid, history, relaid, longer, first + 1)
+    prove every contact: Contact {
+      every step: Int {
+        if contact.step == first {
+          can_end_at(contact, step, laid, history) == can_end_at(contact, step, relaid, longer)
+        }
+      }
+    }
+
+    prove every contact in laid {
+      every other in relaid {
+        if contact.step == first and other.step == first { contact == other }
+      }
+    }
+  }
+}
+
 // No removal ends both a compress and another that was laid over it after its time had run out.
 pub spec fn borrows_no_removal(laid: [Contact], history: [Entry]) -> Bool {
   every under in laid {
