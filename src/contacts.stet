@@ -86,13 +86,6 @@ pub proof fn coat_keeps_pairing(
 
   if first < history.size {
     coat_keeps_pairing(laid, history, relaid, longer, first + 1)
-    prove every contact: Contact {
-      every step: Int {
-        if contact.step == first {
-          can_end_at(contact, step, laid, history) == can_end_at(contact, step, relaid, longer)
-        }
-      }
-    }
 
     prove every contact in laid {
       every other in relaid {

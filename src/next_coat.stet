@@ -38,7 +38,7 @@ spec fn gains_no_flag(before: Dossier, after: Dossier) -> Bool {
 proof fn what_shows_is_flagged(problem: Problem, step: Size, dossier: Dossier) {
   require dossier.is_judged(), work_log.is_in_order(dossier.history)
   require grounds.shows(problem, step, dossier.history, dossier.contacts)
-  claim has_flag(dossier, step, problem) by { cases problem }
+  claim has_flag(dossier, step, problem)
 }
 
 proof fn nothing_new_shows(
@@ -67,9 +67,8 @@ proof fn nothing_new_shows(
     }
   }
 
-  prove step < before.history.size by { cases problem }
+  prove step < before.history.size
   prove after.history[..step + 1] == before.history[..step + 1]
-  prove grounds.shows(problem, step, before.history, before.contacts) by { cases problem }
 }
 
 pub proof fn allowed_coat_gains_no_flag(
@@ -84,6 +83,7 @@ pub proof fn allowed_coat_gains_no_flag(
   require owed.is_readiness(if listed == now { :now } else { :from(listed) }, coat, before, now)
   claim gains_no_flag(before, after)
 
+  // A list that was made at the time of the coat would say "now".
   prove owed.is_readiness(:now, coat, before, coated)
   prove every finding in after.findings {
     if finding.problem is not :stray_removal { has_flag(before, finding.step, finding.problem) }

@@ -316,10 +316,6 @@ pub fn outline_of(patches: [Area]) -> List<Area> {
 
   claim result.is_empty() == patches.is_empty()
 
-  prove every patch in patches {
-    patch.has(Cell { column: patch.columns.start, row: patch.rows.start })
-  }
-
   joined_downward(joined_across(patches))
 }
 

@@ -82,13 +82,6 @@ fn treated_items(wall: [Dossier], coats: [Coat], now: Second, area: Area?) -> Li
   var groups = PatchesByNeed()
   for at, dossier in wall {
     invariant every _, filed in groups { filed.size > 0 }
-    invariant every done in wall[..at] {
-      every cell: Cell {
-        if done.region.has(cell) and is_asked_about(cell, area) {
-          owed.has_one_answer_each(coats, done, now)
-        }
-      }
-    }
 
     invariant every need: Need {
       every cell: Cell {
