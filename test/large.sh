@@ -27,3 +27,14 @@ test "$code" = 1
 head -n 1 out | diff expected -
 test "$(grep -c '^    ! ' out)" = 9999
 test "$(grep -c '^    ! treated twice: applied 2 times' out)" = 9999
+
+# The last compress has just come off, and the work list is asked about far more than was treated.
+code=0
+"$PROGRAM" log.csv --limits "$example/limits.csv" --now '2027-03-25 15:15' --at A1:ZZZ1000000000 \
+  > out || code=$?
+test "$code" = 1
+grep -qx 'At 2027-03-25 15:15. Later lines left out: 1.' out
+grep -qx '  by 2027-03-25 15:45, ammonium carbonate of line 29999 (1100 cells): A99991:CV100001' out
+grep -qx '  now (9952000 cells): A1:CV99520' out
+test "$(grep -c '^  from .* (1000 cells)' out)" = 47
+grep -qx '  untreated (18277989999900 cells): CW1:ZZZ100001, A100002:ZZZ1000000000' out

@@ -24,6 +24,7 @@ grep -q 'no such file or folder' err
 if [ -w /dev/full ]; then
   expect_exit 3 "$example/log.csv" --limits "$example/limits.csv" > /dev/full
   grep -q 'the report is incomplete' err
+  expect_exit 3 "$example/log.csv" -l "$example/limits.csv" --now '2026-05-04 09:30' > /dev/full
 fi
 
 expect_exit 0 --help > out
