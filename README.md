@@ -2,7 +2,8 @@
 
 Turns a fresco conservators' work log into a treatment history for every patch of the wall. It
 divides the wall into regions with the same history, pairs compresses with their removals, and
-flags what breaks the lab's own limits.
+flags what breaks the lab's own limits. It can also list the work that's due, before any harm is
+done.
 
 ## Running it
 
@@ -43,12 +44,61 @@ Region 2! (2 cells): D1:D2
 
 - `--all` prints the histories of unflagged regions too.
 - `--at D2` or `--at D2:F4` prints only the histories at that place.
+- `--now TIME` prints [the work list](#the-work-list) in place of the report.
 - `--width 80` sets the page's width. A wider map is split into panels. Past 40 columns or rows, a
   run that's alike is drawn once, under a heading such as `D-P`.
 
 It exits with 0 if nothing in the report is flagged, 1 if something is, 2 if the input can't be
 understood (it names the bad lines, and prints no report), and 3 if output was lost. A closed pipe
 ends it with 141.
+
+## The work list
+
+    out/patches example/log.csv --limits example/limits.csv --now '2026-05-05 10:30'
+
+```
+At 2026-05-05 10:30. Later lines left out: 1.
+
+Remove
+! was due 2026-05-04 09:20, ammonium carbonate of line 2 (1 cell): A3
+
+Rinse
+  by 2026-05-05 10:48, ammonium carbonate of line 6 (2 cells): H1:H2
+
+Coat with nanolime
+  from 2026-05-06 09:15 (6 cells): A1:C2
+  from 2026-05-06 09:35 (3 cells): B3:D3
+  from 2026-05-07 10:18 (8 cells): D1:G2
+  after the work above (3 cells): H1:H2, A3
+```
+
+TIME is written as in the log, and has a UTC offset just when the log's times do. A log with no
+entries takes either. Lines at TIME count. Later ones must still be valid, but play no part. All
+times are given in TIME's offset, if it has one, and with seconds only if those aren't zero.
+
+- **Remove** has each compress that's still on, at the cells where it is. It's due `max_contact`
+  after it went on.
+- **Rinse** has an item for each compress and deadline, at the cells where it has come off and still
+  needs a rinse. That's due `rinse_within` after its removal there. A rinse doesn't count where any
+  compress is lying, and is no longer listed once a coat has covered the residue.
+
+Both go by deadline and then by line, and say `! was due` once the deadline has passed.
+
+**Coat with** comes once for each coat, in the order of the limits. A treated cell goes under the
+first of these that fits. They're printed in the opposite order, with the earliest `from` first.
+
+| Item | The cell |
+|-|-|
+| `no more` | Has had this coat `max_applications` times or more. |
+| `after the work above` | Is under Remove or Rinse. |
+| `from` and a time | Is still drying. That's when the last of its wettings has dried. |
+| `now` | May be coated. An old flag doesn't hold a coat back. |
+
+A section with no items says `nothing`. With `--at`, items have only the cells inside that area, and
+those that no work has reached by TIME come last in each coat's section, as `untreated`.
+
+It exits with 1 if anything is listed under Remove or Rinse, and otherwise with 0. Failures have the
+same codes as for the report. A bad TIME is refused with 2, and so is `--all` with `--now`.
 
 ## The two files
 
@@ -142,6 +192,19 @@ src/regions.stet), unless output is lost
 - The exit code is 1 if there's a finding on the wall (or with `--at`, at that place), and otherwise
   0. A file that's refused gets no report, and the code is 2.
 
+**The work list** (`draw_up` in src/work_list.stet, with src/owed.stet, src/next_coat.stet,
+src/listing.stet and src/main.stet)
+- It's drawn up from just the entries at TIME or before it.
+- Every compress that's still on, and every rinse that's still owed, has one item for each deadline,
+  with exactly its cells among those asked about. Nothing else is under Remove or Rinse.
+- For each coat, every treated cell that's asked about is in exactly one item, the one that the
+  table gives. `untreated` has just the rest of the `--at` area. No item is empty.
+- If the next work on a treated cell is a coat that the list allows, at its time or later, the
+  report gains no flag there. One that goes on before its `from` time is flagged "too soon". This
+  proof leaves out "stray removal", which depends on the rest of the wall.
+- Unless output is lost, each section is printed with a line for each of its items, and the exit
+  code says whether there's anything to remove or rinse.
+
 The rest is only tested:
 
 - **What a row says:** its line number, time, action, area and material, which cells an area names,
@@ -155,7 +218,12 @@ The rest is only tested:
   wrapping and the map, and that nothing extra is printed. Generated logs go through the whole
   command, and the report is read back and compared with a separate model, which replays the log one
   cell at a time.
+- **The work list's text:** reading TIME and refusing a bad one, the first line, the words and times
+  of an item (including `! was due`), its section, the order of items and sections, and how cells
+  are joined into rectangles. The same model makes whole lists, which are compared with the printed
+  ones. Coats are also added at and just before their listed times, and the report is read again.
 
 Time and memory grow with the total length of the regions' histories, so a fine grid costs more. A
 log of 3,000 lines took 0.1 seconds on a grid of 200 by 100, and 0.7 seconds and 90 MB on one ten
 times as fine. One of 9,000 lines that cut a wall into 300,000 regions took 18 seconds and 4 GB.
+The work list surveys the whole wall too, even with `--at`, so it costs about as much as the report.
