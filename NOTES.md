@@ -1,16 +1,22 @@
 # Notes
 
 ## Open questions
-None.
+- Should `--since` leave out an old region where a compress has no removal? Its ticket leaves out
+  the flags of every region that isn't recent, but SPEC.md says that such a compress is always
+  flagged (rule 4), and it may still be on the wall. So that region is reported in full, with its
+  other flags too. It makes the exit code 1, and isn't counted as left out. Logging the removal ends
+  that.
 
 ## Rules that must always hold
 1. Every treated cell belongs to exactly one region, and no untreated cell belongs to any.
 2. A region's history is exactly what was logged over each of its cells, in order of time.
 3. A removal ends contact only where it reaches.
 4. A compress that no removal lifts in a cell is always flagged there, and is never given a
-   duration there. In the work list, its item under Remove is its flag.
+   duration there. That holds with `--since` too, however old it is. In the work list, its item
+   under Remove is its flag.
 5. Whatever breaks the lab's limits is flagged in the report: a long contact, a missed rinse, too
-   many applications or too little drying. Work that keeps to them isn't.
+   many applications or too little drying. Work that keeps to them isn't. With `--since`, a flagged
+   region is either reported in full or counted as left out.
 6. No line is dropped or guessed at. If one can't be understood, there's no report. A line that's
    read as part of the row above always gets a warning.
 7. No removal ends both a compress and another that was laid over it, in that cell, after its time
@@ -22,6 +28,8 @@ None.
 10. In each coat's section, every treated cell that's asked about is in exactly one item.
 11. If the next work on a cell is a coat that the list allows, at its time or later, the report
     gains no flag there. One that goes on before its `from` time is flagged "too soon".
+12. With `--since`, a region whose history has a line at TIME or later has the same number, history
+    and flags as in the full report.
 
 ## Other rules
 - Cells have the same history if the same lines of the log cover them. So a region may be in several
@@ -55,8 +63,11 @@ None.
   has several separators with no space after them.
 - The map is trimmed to what was treated. Histories are never wrapped to the page's width.
 - "Later lines left out" counts the whole log's entries after TIME, even with `--at`.
+- Any line makes a region recent, even a removal that lifts nothing there. It's the line's time that
+  counts, so work that's logged late, with a time before TIME, doesn't.
+- The counts of what's left out have no commas, as in `9999`.
 - A limit may have a fraction of a second, but a logged time can't. So the work list rounds a
   deadline down to a whole second, and a `from` time up.
-- The work list prints a TIME that ends in `Z` with `+00:00`, and a year past 9999 in full.
-- The work list leaves out zero seconds even before a negative offset. To log a time such as
-  `03:00-05:00`, or to give it as TIME, put them back.
+- A TIME that ends in `Z` is printed with `+00:00`. The work list prints a year past 9999 in full.
+- The work list and the "Since" line leave out zero seconds even before a negative offset. To log a
+  time such as `03:00-05:00`, or to give it as TIME, put them back.
