@@ -4,11 +4,11 @@ import printf
 import ./limits { Coat }
 import ./needs { Chore, Need }
 import ./report
-import ./times { Now }
+import ./times { GivenTime }
 import ./work_list { Item }
 
 // What a list is printed with, apart from its items.
-pub data Page { now: Now, left_out: Int, width: Int }
+pub data Page { now: GivenTime, left_out: Int, width: Int }
 
 type Section = remove | rinse | coat(Coat)
 
@@ -28,13 +28,13 @@ fn Section.title(self) -> Text {
   }
 }
 
-fn describe_chore(chore: Chore, now: Now) -> Text {
+fn describe_chore(chore: Chore, now: GivenTime) -> Text {
   opening = if now.moment.seconds() > chore.deadline { "! was due" } else { "  by" }
   material = printf.replace_control_chars(chore.material)
   "{opening} {now.format(chore.deadline)}, {material} of line {chore.line}"
 }
 
-fn describe(need: Need, now: Now) -> Text {
+fn describe(need: Need, now: GivenTime) -> Text {
   match need {
     :remove(chore) | :rinse(chore) => describe_chore(chore, now)
     :coat(_, :now) => "  now"

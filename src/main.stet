@@ -11,7 +11,7 @@ import ./listing { Page }
 import ./report
 import ./sheet { BadSheet }
 import ./survey { Dossier }
-import ./times { Now }
+import ./times { GivenTime }
 import ./work_list
 import ./work_log { Entry }
 
@@ -116,7 +116,7 @@ fn list_work(entries: [Entry], coats: [Coat], written_now: Str, options: Options
 
   // The list is drawn up from just the lines up to the time that was read, as it was asked for.
   claim before work_list.draw_up(done, listed_coats, second, area) {
-    last Now.parse(text: written_now) returned now
+    last GivenTime.parse(text: written_now) returned now
       and done == entries.filter(entry => entry.time <= now.moment)
       and second == now.moment.seconds()
       and listed_coats == coats
@@ -130,7 +130,7 @@ fn list_work(entries: [Entry], coats: [Coat], written_now: Str, options: Options
       and result.exit_code == if items.any(item => item.need is not :coat(_, _)) { 1 } else { 0 }
   }
 
-  now = Now.parse(written_now, entries) catch bad {
+  now = GivenTime.parse(written_now, entries) catch bad {
     fail BadInput { messages: ["--now: {bad.message}"] }
   }
 

@@ -1,4 +1,4 @@
-// The times in a work list: the one that it's asked for, and those that it works out and prints.
+// The time that's given on the command line, and those that a work list works out and prints.
 import time
 import unicode
 import zone
@@ -14,11 +14,11 @@ const micros_per_second = 1_000_000
 // Whole seconds since 1970, since a log has no finer times. A Moment would clamp a very long limit.
 pub type Second = Int
 
-// The time that the list is for, and the UTC offset that it was written with, in seconds.
-pub data Now { moment: Moment, offset: Int? }
+// A time from the command line, and the UTC offset that it was written with, in seconds.
+pub data GivenTime { moment: Moment, offset: Int? }
 
 // Reads a time that's written like those of these entries.
-pub fn Now.parse(text: Str, entries: [Entry]) -> Now {
+pub fn GivenTime.parse(text: Str, entries: [Entry]) -> GivenTime {
   parsed = work_log.parse_time(unicode.trim(text))
   if entries.first() is some(entry) {
     log_has_offsets = work_log.parse_time(entry.written_time).offset is not none
@@ -27,7 +27,7 @@ pub fn Now.parse(text: Str, entries: [Entry]) -> Now {
     }
   }
 
-  Now { moment: work_log.moment_of(parsed), offset: parsed.offset }
+  GivenTime { moment: work_log.moment_of(parsed), offset: parsed.offset }
 }
 
 // Returns the last time that can be logged within the limit.
@@ -41,7 +41,7 @@ pub fn first_second_after(start: Moment, wait: Duration) -> Second {
 }
 
 // Writes any time in this one's offset. The year is counted here, since `zone` stops at 9999.
-pub fn Now.format(self, second: Second) -> Text {
+pub fn GivenTime.format(self, second: Second) -> Text {
   local = second + (@offset else 0)
   in_cycle = Moment.from_seconds(local.floor_mod(seconds_per_cycle))
   year = time.date(in_cycle).year + local.floor_div(seconds_per_cycle) * years_per_cycle

@@ -1,7 +1,7 @@
 import ./helpers { entries_of }
 
 fn printed_after(text: Str, wait: Duration = 0s) -> Text {
-  now = Now.parse(text, [])
+  now = GivenTime.parse(text, [])
   now.format(first_second_after(now.moment, wait))
 }
 
@@ -20,25 +20,25 @@ expect [-5, 5].map(start => first_second_after(Moment.from_seconds(start), 1500m
 type Quarters = Int where 0 <= it <= 14 * 4
 
 test "a printed time reads back" (days: u16, seconds: i32, quarters: Quarters?) {
-  now = Now {
+  now = GivenTime {
     moment: Moment.from_seconds(seconds) + 24h * 40 * days,
     offset: quarters.map(count => count * 15 * 60),
   }
 
-  expect Now.parse(now.format(now.moment.seconds()), []) == now
+  expect GivenTime.parse(now.format(now.moment.seconds()), []) == now
 }
 
 test "the time has an offset just when the log's times do" {
   (logged, asked) = (each("", "Z", "+02:00"), each("", "Z", "+01:00"))
   entries = entries_of("2026-05-04 09:00{logged},rinse,A1")
   if logged.is_empty() == asked.is_empty() {
-    _ = Now.parse("2026-05-04 09:30{asked}", entries)
+    _ = GivenTime.parse("2026-05-04 09:30{asked}", entries)
   } else {
-    expect Now.parse("2026-05-04 09:30{asked}", entries) fails BadRow { .. }
+    expect GivenTime.parse("2026-05-04 09:30{asked}", entries) fails BadRow { .. }
   }
 }
 
 test "a time that the log would refuse is refused" {
   text = each("", "now", "09:30", "2026-05-04", "2026-05-04 09:4", "2026-05-04 09:00-10:00")
-  expect Now.parse(text, []) fails BadRow { .. }
+  expect GivenTime.parse(text, []) fails BadRow { .. }
 }
