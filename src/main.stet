@@ -8,6 +8,7 @@ import printf
 import ./grid { Area, Cell }
 import ./limits { Coat }
 import ./listing { Page }
+import ./recent
 import ./report
 import ./sheet { BadSheet }
 import ./survey { Dossier }
@@ -24,11 +25,16 @@ data Options {
   log: cli.File,  // CSV: time, action (apply, remove, rinse or coat), area, material, note
   // CSV: material, kind, max_contact, rinse_within, drying_time, max_applications
   limits: cli.File,
-  all: Bool,           // print the histories of regions that aren't flagged too
-  at: Area?,           // print only the histories or work in this cell or area, such as D4 or D4:F9
-  now: Text?,          // in place of the report, list the work to do at this time
+  all: Bool,   // print the histories of regions that aren't flagged too
+  at: Area?,   // print only the histories or work in this cell or area, such as D4 or D4:F9
+  now: Text?,  // in place of the report, list the work to do at this time
+  // report just the regions with work at this time or later, or with a compress never removed
+  since: Text?,
   width: Width = 100,  // the width of the page, in characters
-} where not all or now is none, "--all can't be used with --now"
+}
+  where not all or now is none, "--all can't be used with --now",
+    since is none or now is none, "--since can't be used with --now",
+    since is none or at is none, "--since can't be used with --at"
 
 Options is cli.Cli {
   log as "LOG",
@@ -36,6 +42,7 @@ Options is cli.Cli {
   all as "-a --all",
   at as "--at AREA",
   now as "--now TIME",
+  since as "--since TIME",
   width as "-w --width"
 }
 
@@ -72,6 +79,12 @@ fn load<T: Owned>(file: cli.File, parse: fn(Str) -> T fails BadSheet) -> T {
   parsed
 }
 
+fn read_time(option: Str, written: Str, entries: [Entry]) -> GivenTime {
+  GivenTime.parse(written, entries) catch bad {
+    fail BadInput { messages: ["{option}: {bad.message}"] }
+  }
+}
+
 // The region has a cell in the part of the wall that was asked about.
 spec fn is_asked_about(dossier: Dossier, options: Options) -> Bool {
   area = options.at else return true
@@ -84,7 +97,7 @@ spec fn has_finding(wall: [Dossier], options: Options) -> Bool {
   }
 }
 
-fn present(take wall: List<Dossier>, options: Options) -> Outcome {
+fn present(take wall: List<Dossier>, since: GivenTime?, options: Options) -> Outcome {
   // The exit code says whether the part that was asked about has a finding.
   claim if succeeds {
     result.exit_code == if has_finding(old wall, options) { 1 } else { 0 }
@@ -105,7 +118,13 @@ fn present(take wall: List<Dossier>, options: Options) -> Outcome {
     wall.retain(dossier => dossier.region.reaches(area))
     report.print_area(wall, area, options.width)
   } else {
-    report.print_wall(wall, report.Layout { width: options.width, shows_all: options.all })
+    if since is some(start) {
+      left_out = recent.drop_old_flags(edit wall, start.moment)
+      report.print_since(start, left_out)
+    }
+
+    layout = report.Layout { width: options.width, shows_all: options.all, since: since?.moment }
+    report.print_wall(wall, layout)
   }
 
   if wall.any(dossier => dossier.is_flagged()) { :flagged } else { :clear }
@@ -130,10 +149,7 @@ fn list_work(entries: [Entry], coats: [Coat], written_now: Str, options: Options
       and result.exit_code == if items.any(item => item.need is not :coat(_, _)) { 1 } else { 0 }
   }
 
-  now = GivenTime.parse(written_now, entries) catch bad {
-    fail BadInput { messages: ["--now: {bad.message}"] }
-  }
-
+  now = read_time("--now", written_now, entries)
   done = work_log.up_to(entries, now.moment)
   items = work_list.draw_up(done, coats, now.moment.seconds(), options.at)
   page = Page { now, left_out: entries.size - done.size, width: options.width }
@@ -152,7 +168,7 @@ fn run(options: Options) -> Outcome {
     options.now is not none or (last work_log.parse returned parsed and parsed == entries)
   }
 
-  claim before present(wall, asked) {
+  claim before present(wall, _, asked) {
     last survey.examine returned surveyed and surveyed == wall and identical(asked, options)
   }
 
@@ -184,7 +200,8 @@ fn run(options: Options) -> Outcome {
     return list_work(entries, lab.coats_in_order(), written_now, options)
   }
 
-  present(survey.examine(entries), options)
+  since = options.since.map(written => read_time("--since", written, entries))
+  present(survey.examine(entries), since, options)
 }
 
 fn main() -> u8 {

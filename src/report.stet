@@ -4,10 +4,13 @@ import unicode
 import unicode/wrapping
 import ./grid { Area }
 import ./histories { Flag }
+import ./recent
 import ./survey { Dossier }
+import ./times { GivenTime }
 import ./wall_map { Tile }
 
-pub data Layout { width: Int, shows_all: Bool }
+// With `since`, `shows_all` goes for just the recent regions.
+pub data Layout { width: Int, shows_all: Bool, since: Moment? }
 
 // The regions that have one kind of flag.
 data Tally { flag: Flag, numbers: List<Int> = [], cell_count: i128 = 0 }
@@ -137,11 +140,22 @@ fn print_region(dossier: Dossier, width: Int) {
   print_lines(region_lines(dossier, width))
 }
 
+pub fn print_since(since: GivenTime, left_out: Int) {
+  start = since.format(since.moment.seconds())
+  print_lines(["Since {start}. Flagged regions left out: {left_out}."])
+}
+
+fn Layout.shows(self, dossier: Dossier) -> Bool {
+  if dossier.is_flagged() { return true }
+  since = @since else return @shows_all
+  @shows_all and recent.is_recent(dossier, since)
+}
+
 pub fn print_wall(dossiers: [Dossier], layout: Layout) {
   print_summary(dossiers, layout.width)
   print_map(dossiers, layout.width)
   for dossier in dossiers {
-    if layout.shows_all or dossier.is_flagged() { print_region(dossier, layout.width) }
+    if layout.shows(dossier) { print_region(dossier, layout.width) }
   }
 }
 
