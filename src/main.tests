@@ -3,7 +3,7 @@ import time
 import server/scenarios { CommandResult, run_command, start_command, write_file }
 import ./helpers { Corners, area_named, limits_text, log_header, read_map, wall_cells }
 import ./histories { Flag }
-import ./model { Spot, Work }
+import ./model { Spot, Tick, Work }
 
 const command = "log.csv --limits limits.csv"
 
@@ -142,6 +142,24 @@ fn expected_summary(printed: [PrintedRegion], spots: [Spot]) -> Text {
   text
 }
 
+// Expects the summary and the map of these cells, and the histories of those that are wanted.
+fn expect_report(stdout: Str, spots: [Spot], is_wanted: fn(Spot) -> Bool) {
+  printed = checked_regions(stdout, spots, is_wanted)
+
+  (summary, map) = stdout.cut_text("Numbers are regions").0.cut_text("\n\n")
+  expect summary.words().list().join(" ") == expected_summary(printed, spots)
+
+  tiles = read_map((map else "").lines().map(line => copy line))
+  for at, cell in wall_cells() {
+    label = tiles.first_where(tile => tile.area.has(cell))?.label else "."
+    expect (label == ".") == spots[at].done.is_empty()
+    expect label.ends_with("!") == not spots[at].flags.is_empty()
+    for region in printed {
+      expect (label == region.label) == region.outline.any(area => area.has(cell))
+    }
+  }
+}
+
 test "the printed summary, map and histories say what the model does" (
   log: List<Work>,
   shows_all: Bool,
@@ -151,20 +169,53 @@ test "the printed summary, map and histories say what the model does" (
   with_log(model.rows_of(log), () => {
     ran = run_command("{command} -w {Int(spare_width) + 1}{if shows_all { " --all" } else { "" }}")
     expect ran.exit_code == Int(spots.any(spot => not spot.flags.is_empty())) and ran.stderr == ""
-    printed = checked_regions(ran.stdout, spots, spot => shows_all or not spot.flags.is_empty())
+    expect_report(ran.stdout, spots, spot => shows_all or not spot.flags.is_empty())
+  })
+}
 
-    (summary, map) = ran.stdout.cut_text("Numbers are regions").0.cut_text("\n\n")
-    expect summary.words().list().join(" ") == expected_summary(printed, spots)
+test "--since prints what the model does, once the old flags are left out" (
+  log: List<Work>,
+  since: Tick,
+  shows_all: Bool,
+) with scenarios {
+  full = model.replay_wall(log)
+  spots = full.map(spot => spot.as_reported_since(since))
+  left_out = Set.of(full.filter(spot => not spots.has(spot)).map(spot => spot.done)).size
+  start = model.time_of(since)
+  with_log(model.rows_of(log), () => {
+    ran = run_command("{command} --since '{start}'{if shows_all { " --all" } else { "" }}")
+    expect ran.exit_code == Int(spots.any(spot => not spot.flags.is_empty())) and ran.stderr == ""
+    (first_line, some(rest)) = ran.stdout.cut('\n') else panic("a report has several lines")
+    expect first_line == "Since {start}. Flagged regions left out: {left_out}."
+    expect_report(
+      rest,
+      spots,
+      spot => (shows_all and spot.is_recent(since)) or not spot.flags.is_empty(),
+    )
+  })
+}
 
-    tiles = read_map((map else "").lines().map(line => copy line))
-    for at, cell in wall_cells() {
-      label = tiles.first_where(tile => tile.area.has(cell))?.label else "."
-      expect (label == ".") == spots[at].done.is_empty()
-      expect label.ends_with("!") == not spots[at].flags.is_empty()
-      for region in printed {
-        expect (label == region.label) == region.outline.any(area => area.has(cell))
-      }
-    }
+fn numbers_on_map(stdout: Str) -> List<(Area, Text)> {
+  map = stdout.cut_text("Numbers are regions").0.cut_text("\n\n").1 else ""
+  tiles = read_map(map.lines().map(line => copy line))
+  tiles.map(tile => (tile.area, tile.label.replace("!", "")))
+}
+
+fn paragraphs_of_regions(stdout: Str) -> List<Text> {
+  stdout.trim_end().split_text("\n\nRegion ")[1..].map(paragraph => copy paragraph)
+}
+
+test "with --since, the map's numbers and each history are those of the full report" (
+  log: List<Work>,
+  since: Tick,
+) with scenarios {
+  with_log(model.rows_of(log), () => {
+    full = run_command("{command} --all").stdout
+    part = run_command("{command} --all --since '{model.time_of(since)}'").stdout
+    told = paragraphs_of_regions(part)
+    expect told == paragraphs_of_regions(full).filter(paragraph => told.has(paragraph))
+    expect part.count("! no removal") == full.count("! no removal")
+    expect numbers_on_map(part) == numbers_on_map(full)
   })
 }
 

@@ -114,6 +114,14 @@ fn replay(log: [Work], cell: Cell) -> Spot {
   spot
 }
 
+pub fn Spot.is_recent(self, since: Tick) -> Bool { @done.any(event => event.minute >= since * 10) }
+
+pub fn Spot.as_reported_since(self, since: Tick) -> Spot {
+  if @is_recent(since) or not @lying.is_empty() { self } else { Spot { ..self, flags: Set() } }
+}
+
+pub fn time_of(tick: Tick) -> Text { "2026-05-04 0{tick / 6}:{tick % 6}0" }
+
 fn Work.row(self) -> Text {
   "2026-05-04 {@tick / 6}:{@tick % 6}0,{@job.verb.name},{@corners.area()},{@job.material}"
 }
