@@ -91,27 +91,47 @@ spec fn is_asked_about(dossier: Dossier, options: Options) -> Bool {
   any cell: Cell { dossier.region.has(cell) and area.has(cell) }
 }
 
-spec fn has_finding(wall: [Dossier], options: Options) -> Bool {
-  any dossier in wall {
-    is_asked_about(dossier, options) and dossier.findings.size > 0
-  }
+spec fn has_finding(dossier: Dossier, since: GivenTime?) -> Bool {
+  dossier.findings.size > 0
+    and if since is some(start) { recent.keeps_flags(dossier, start.moment) }
+}
+
+spec fn needs_history(dossier: Dossier, since: GivenTime?, options: Options) -> Bool {
+  is_recent = if since is some(start) { recent.has_line_since(dossier, start.moment) } else { true }
+  is_asked_about(dossier, options)
+    and (has_finding(dossier, since) or (options.all and is_recent) or options.at is not none)
 }
 
 fn present(take wall: List<Dossier>, since: GivenTime?, options: Options) -> Outcome {
-  // The exit code says whether the part that was asked about has a finding.
+  proved require since is none or options.at is none
+
+  // The exit code says whether the part that was asked about has a finding that isn't left out.
+  spec is_flagged = any dossier in old wall {
+    is_asked_about(dossier, options) and has_finding(dossier, since)
+  }
+
   claim if succeeds {
-    result.exit_code == if has_finding(old wall, options) { 1 } else { 0 }
+    result.exit_code == if is_flagged { 1 } else { 0 }
   }
 
   // The summary is printed, and so is the history of each region that should have one.
-  claim if succeeds and options.at is none { report.print_summary(dossiers: old wall) returned _ }
+  claim if succeeds and options.at is none and since is none {
+    report.print_summary(dossiers: old wall) returned _
+  }
+
   claim if succeeds {
     every dossier in old wall {
-      if is_asked_about(dossier, options)
-          and (dossier.findings.size > 0 or options.all or options.at is not none) {
-        report.print_region(dossier: dossier) returned _
-      }
+      if needs_history(dossier, since, options) { report.print_region(dossier: dossier) returned _ }
     }
+  }
+
+  // With --since, the summary is without the old flags, and their regions are counted.
+  claim if since is none { report.print_since never called }
+  claim if succeeds and since is some(start) {
+    report.print_since(start, recent.left_out_of(old wall, start.moment)) returned _
+      and report.print_summary(
+        dossiers: (old wall).map(dossier => recent.as_reported(dossier, start.moment))
+      ) returned _
   }
 
   if options.at is some(area) {
@@ -170,6 +190,14 @@ fn run(options: Options) -> Outcome {
 
   claim before present(wall, _, asked) {
     last survey.examine returned surveyed and surveyed == wall and identical(asked, options)
+  }
+
+  claim before present(_, since, _) {
+    if options.since is some(written) {
+      last GivenTime.parse(text: written) returned start and since == start
+    } else {
+      since is none
+    }
   }
 
   claim if succeeds and options.now is none { last present returned outcome and outcome == result }

@@ -1,6 +1,23 @@
 // Decides what a report on just the recent work leaves out.
 import ./survey { Dossier }
 
+pub spec fn has_line_since(dossier: Dossier, since: Moment) -> Bool {
+  any entry in dossier.history { since <= entry.time }
+}
+
+pub spec fn keeps_flags(dossier: Dossier, since: Moment) -> Bool {
+  has_line_since(dossier, since)
+    or any finding in dossier.findings { finding.problem is :not_removed }
+}
+
+pub spec fn as_reported(dossier: Dossier, since: Moment) -> Dossier {
+  if keeps_flags(dossier, since) { dossier } else { Dossier { ..dossier, findings: [] } }
+}
+
+pub spec fn left_out_of(wall: [Dossier], since: Moment) -> Int {
+  wall.count(dossier => dossier.findings.size > 0 and not keeps_flags(dossier, since))
+}
+
 pub fn is_recent(dossier: Dossier, since: Moment) -> Bool {
   dossier.history.any(entry => entry.time >= since)
 }
@@ -14,6 +31,20 @@ fn is_old_news(dossier: Dossier, since: Moment) -> Bool {
 
 // Returns the number of regions that lost their flags.
 pub fn drop_old_flags(edit wall: [Dossier], since: Moment) -> Int {
+  claim wall == (old wall).map(dossier => as_reported(dossier, since))
+  claim result == left_out_of(old wall, since)
+
+  // No flagged region goes missing without being counted.
+  claim result + wall.count(dossier => dossier.is_flagged())
+    == (old wall).count(dossier => dossier.is_flagged())
+
+  // A compress that's still on the wall is never hidden.
+  claim every at, dossier in old wall {
+    if dossier.is_judged() and dossier.contacts.any(contact => contact.removal is none) {
+      wall[at].is_flagged() and wall[at] == dossier
+    }
+  }
+
   left_out = wall.count(dossier => is_old_news(dossier, since))
   for edit dossier in wall {
     if is_old_news(dossier, since) { dossier.findings.clear() }
