@@ -22,3 +22,9 @@ test "$code" = 1
 test "$(grep -c '^    ! no removal' out)" = 1
 test "$(grep -c '^    ! long contact' out)" = 0
 test "$(grep -c '^    ! missed rinse' out)" = 4999
+
+# However long ago that was, --since doesn't leave it out.
+code=0
+"$PROGRAM" log.csv --limits "$example/limits.csv" --since '9999-12-31 23:59' > recent || code=$?
+test "$code" = 1
+{ echo 'Since 9999-12-31 23:59. Flagged regions left out: 0.'; cat out; } | cmp - recent

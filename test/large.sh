@@ -38,3 +38,15 @@ grep -qx '  by 2027-03-25 15:45, ammonium carbonate of line 29999 (1100 cells): 
 grep -qx '  now (9952000 cells): A1:CV99520' out
 test "$(grep -c '^  from .* (1000 cells)' out)" = 47
 grep -qx '  untreated (18277989999900 cells): CW1:ZZZ100001, A100002:ZZZ1000000000' out
+
+# Only the last 16 compresses went on that day. The first of them overlaps one from the day before.
+code=0
+"$PROGRAM" log.csv --limits "$example/limits.csv" --since '2027-03-25 00:00' --all > out || code=$?
+test "$code" = 1
+cat > expected <<END
+Since 2027-03-25 00:00. Flagged regions left out: 9983.
+10000100 cells treated, in 19,999 regions, with 16 flagged.
+END
+head -n 2 out | diff expected -
+test "$(grep -c '^Region ' out)" = 32
+test "$(grep -c '^    ! ' out)" = 16

@@ -25,6 +25,7 @@ if [ -w /dev/full ]; then
   expect_exit 3 "$example/log.csv" --limits "$example/limits.csv" > /dev/full
   grep -q 'the report is incomplete' err
   expect_exit 3 "$example/log.csv" -l "$example/limits.csv" --now '2026-05-04 09:30' > /dev/full
+  expect_exit 3 "$example/log.csv" -l "$example/limits.csv" --since '2026-05-05 00:00' > /dev/full
 fi
 
 expect_exit 0 --help > out
