@@ -44,6 +44,7 @@ Region 2! (2 cells): D1:D2
 
 - `--all` prints the histories of unflagged regions too.
 - `--at D2` or `--at D2:F4` prints only the histories at that place.
+- `--since TIME` reports on [just the recent work](#just-the-recent-work).
 - `--now TIME` prints [the work list](#the-work-list) in place of the report.
 - `--width 80` sets the page's width. A wider map is split into panels. Past 40 columns or rows, a
   run that's alike is drawn once, under a heading such as `D-P`.
@@ -51,6 +52,33 @@ Region 2! (2 cells): D1:D2
 It exits with 0 if nothing in the report is flagged, 1 if something is, 2 if the input can't be
 understood (it names the bad lines, and prints no report), and 3 if output was lost. A closed pipe
 ends it with 141.
+
+## Just the recent work
+
+    out/patches example/log.csv --limits example/limits.csv --since '2026-05-05 00:00'
+
+```
+Since 2026-05-05 00:00. Flagged regions left out: 1.
+24 cells treated, in 8 regions, with 4 flagged.
+  no removal     1 cell in region 6
+  missed rinse   2 cells in region 4
+  treated twice  2 cells in region 2
+  too soon       2 cells in region 5
+```
+
+A region is recent if its history has a line at TIME or later. The whole log is still read and
+judged, so a recent region has the same number, history and flags as in the full report. With
+`--all`, the histories of unflagged recent regions are printed too.
+
+The other regions keep their numbers and their places on the map, and count as treated. But they get
+no `!`, aren't counted as flagged, have no history printed, and don't make the exit code 1. The
+first line counts those that the full report flags and this one doesn't, such as region 7 here.
+
+**A compress with no removal is never left out,** since it may still be on the wall. However old it
+is, its region is reported in full and makes the exit code 1, as region 6 does here.
+
+TIME is read, refused and printed as it is for the work list. `--since` with `--now` or `--at` is
+refused with 2.
 
 ## The work list
 
@@ -184,13 +212,21 @@ src/grounds.stet)
   wall was wet from several steps, it names the last to dry.
 
 **The report** (src/main.stet, src/report.stet, src/histories.stet, and `outline` in
-src/regions.stet), unless output is lost
+src/regions.stet), without `--since` and unless output is lost
 - Without `--at`, the summary is printed, and each finding's region is counted under its flag.
 - Each flagged region's history is printed, with a line for every step and every finding. With
   `--all` that goes for every region, and with `--at` for every region that has a cell there.
 - The rectangles of a region's outline have just its cells.
 - The exit code is 1 if there's a finding on the wall (or with `--at`, at that place), and otherwise
   0. A file that's refused gets no report, and the code is 2.
+
+**The report with `--since`** (src/recent.stet and src/main.stet), unless output is lost
+- A recent region keeps its number, its history and its findings, and so does any region where a
+  compress has no removal. The others lose their findings, and nothing else.
+- The number of regions left out is just those that lost a finding.
+- The summary is printed from the findings that are kept. So is the history of each region that has
+  one, and with `--all` of each recent region.
+- The exit code is 1 if a finding is kept, and otherwise 0.
 
 **The work list** (`draw_up` in src/work_list.stet, with src/owed.stet, src/next_coat.stet,
 src/listing.stet and src/main.stet)
@@ -218,6 +254,9 @@ The rest is only tested:
   wrapping and the map, and that nothing extra is printed. Generated logs go through the whole
   command, and the report is read back and compared with a separate model, which replays the log one
   cell at a time.
+- **The text with `--since`:** reading TIME and refusing a bad one, the first line, the map, and
+  that no other history is printed. Reports on generated logs are compared with the same model, and
+  with the full report.
 - **The work list's text:** reading TIME and refusing a bad one, the first line, the words and times
   of an item (including `! was due`), its section, the order of items and sections, and how cells
   are joined into rectangles. The same model makes whole lists, which are compared with the printed
@@ -227,3 +266,4 @@ Time and memory grow with the total length of the regions' histories, so a fine 
 log of 3,000 lines took 0.1 seconds on a grid of 200 by 100, and 0.7 seconds and 90 MB on one ten
 times as fine. One of 9,000 lines that cut a wall into 300,000 regions took 18 seconds and 4 GB.
 The work list surveys the whole wall too, even with `--at`, so it costs about as much as the report.
+So does a report with `--since`.
