@@ -188,79 +188,82 @@ newer one, still ends it. The compress is then shown as having been on until tha
 
 ## What's proved, and what's tested
 
-These are proved for every log that's accepted. None says that a run can't crash.
+These are proved for every log that's accepted, though not that a run can't crash. What they say of
+printing and of exit codes holds unless output is lost. They start from what was read, and stop at
+which lines are printed: **what a row of a file means, and what a printed line says, are only
+tested.**
 
 **Reading** (`parse` in src/work_log.stet)
-- There are as many entries as the log has CSV rows, apart from the header and blank ones.
-- They're in order of time, and then of line number.
+- No row of the log is dropped, apart from the header and blank ones. A row is what CSV takes it to
+  be, so quotes can join several lines into one.
+- The work is put in order of time, and then of line number.
 
 **Regions and flags** (`examine` in src/survey.stet, with src/contacts.stet, src/harms.stet and
 src/grounds.stet)
 - Every treated cell is in exactly one region, and no other cell is in any.
-- A region's history is exactly the entries that cover each of its cells, in order of time.
-- In each cell, a compress's contact ends at the first later removal that reaches that cell, names
-  that material or none, and lifts no compress there that went on after this one's time had run out.
-  The contact time runs from the application to that removal, and is never negative.
-- Where there's no such removal, the compress is flagged and has no contact time.
+- A region's history is exactly the work that was logged over each of its cells, in order of time.
+- In each cell, a compress ends at the first later removal that lifts it there, by
+  [the rule above](#what-a-removal-lifts). Its contact time runs to that removal, and is never
+  negative. If no removal lifts it, it's flagged and has no contact time.
 - No removal ends both a compress and another that was laid over it, in that cell, after its time
   had run out.
 - In a cell where no compress goes on over an overdue one, each ends at the first later removal that
-  reaches it and names its material or none.
-- Everything in the table above is always flagged, though a compress with no removal isn't judged
-  for its contact or its rinse. A rinse over a compress doesn't count as one.
-- Nothing else is flagged, and a finding has the right steps, times, counts and limits. Where the
-  wall was wet from several steps, it names the last to dry.
+  reaches it and names its material or none. That may be a rough removal that was meant for another.
+- Everything in [the table of flags](#whats-flagged) is always flagged, though a compress with no
+  removal isn't judged for its contact or its rinse. A rinse over a compress doesn't count as one.
+- Nothing else is flagged, and each flag has the right lines, times, counts and limits. Where the
+  wall was wet for several reasons, the flag names the last to dry.
 
 **The report** (src/main.stet, src/report.stet, src/histories.stet, and `outline` in
-src/regions.stet), without `--since` and unless output is lost
-- Without `--at`, the summary is printed, and each finding's region is counted under its flag.
-- Each flagged region's history is printed, with a line for every step and every finding. With
+src/regions.stet), without `--since`
+- Without `--at`, the summary is printed, with a line for each kind of flag that was found.
+- Each flagged region's history is printed, with a line for every piece of work and every flag. With
   `--all` that goes for every region, and with `--at` for every region that has a cell there.
-- The rectangles of a region's outline have just its cells.
-- The exit code is 1 if there's a finding on the wall (or with `--at`, at that place), and otherwise
-  0. A file that's refused gets no report, and the code is 2.
+- The rectangles that are worked out for a region cover exactly its cells.
+- The exit code is 1 if anything is flagged (with `--at`, at that place), and otherwise 0. If a file
+  is refused, there's no report, and the code is 2.
 
-**The report with `--since`** (src/recent.stet and src/main.stet), unless output is lost
-- A recent region keeps its number, its history and its findings, and so does any region where a
-  compress has no removal. The others lose their findings, and nothing else.
-- The number of regions left out is just those that lost a finding.
-- The summary is printed from the findings that are kept. So is the history of each region that has
-  one, and with `--all` of each recent region.
-- The exit code is 1 if a finding is kept, and otherwise 0.
+**The report with `--since`** (src/recent.stet and src/main.stet)
+- A recent region keeps its number, its history and its flags, and so does any region where a
+  compress has no removal. The others lose their flags, and nothing else.
+- The count left out is the number of regions that lost their flags.
+- The summary is printed, and goes by the flags that are kept.
+- The history of each region that's still flagged is printed, and with `--all` that of each recent
+  region too.
+- The exit code is 1 if any flag is kept, and otherwise 0.
 
 **The work list** (`draw_up` in src/work_list.stet, with src/owed.stet, src/next_coat.stet,
 src/listing.stet and src/main.stet)
-- It's drawn up from just the entries at TIME or before it.
+- It goes by just the work at TIME or before it. With `--at`, it has just the cells in that area.
 - Every compress that's still on, and every rinse that's still owed, has one item for each deadline,
-  with exactly its cells among those asked about. Nothing else is under Remove or Rinse.
-- For each coat, every treated cell that's asked about is in exactly one item, the one that the
-  table gives. `untreated` has just the rest of the `--at` area. No item is empty.
+  with exactly its cells. There's nothing else to remove or rinse.
+- For each coat, every treated cell is in exactly one item, the one that
+  [the table of items](#the-work-list) gives. `untreated` has just the rest of the `--at` area. No
+  item is empty.
 - If the next work on a treated cell is a coat that the list allows, at its time or later, the
-  report gains no flag there. One that goes on before its `from` time is flagged "too soon". This
-  proof leaves out "stray removal", which depends on the rest of the wall.
-- Unless output is lost, each section is printed with a line for each of its items, and the exit
-  code says whether there's anything to remove or rinse.
+  report gains no flag there. This isn't proved for "stray removal".
+- If that coat goes on before its `from` time, it's flagged "too soon".
+- Each section is printed with a line for each of its items. The exit code is 1 if there's anything
+  to remove or rinse, and otherwise 0.
 
-The rest is only tested:
+**The rest is only tested:**
 
-- **What a row says:** its line number, time, action, area and material, which cells an area names,
-  the limits file, the choice of separator, and that a valid file is accepted. The proof about stray
-  removals tells them apart by their line numbers.
+- **Reading the input:** a row's line number, time, action, area and material, and which cells an
+  area names. Also the limits and their list of coats, the choice of separator, the options and
+  TIME, and that valid input is accepted and bad input refused.
 - **That stray quotes never hide a line without a word.** Ditto marks, unclosed quotes and inch
   marks are tried in every position that a column of remarks can have. Telling a hidden line from a
   long note is a judgment (see NOTES.md), so a badly mistyped line may get just the warning.
-- **Turning results into text:** what each line of a history says (including its contact times) and
-  the order of those lines, the headings of flags, the names of rectangles, counts of cells,
-  wrapping and the map, and that nothing extra is printed. Generated logs go through the whole
-  command, and the report is read back and compared with a separate model, which replays the log one
-  cell at a time.
-- **The text with `--since`:** reading TIME and refusing a bad one, the first line, the map, and
-  that no other history is printed. Reports on generated logs are compared with the same model, and
-  with the full report.
-- **The work list's text:** reading TIME and refusing a bad one, the first line, the words and times
-  of an item (including `! was due`), its section, the order of items and sections, and how cells
-  are joined into rectangles. The same model makes whole lists, which are compared with the printed
-  ones. Coats are also added at and just before their listed times, and the report is read again.
+- **What a printed line says:** all of its words and numbers. That includes the summary's counts and
+  region numbers, the names of flags and rectangles, contact times, deadlines, `! was due`, and the
+  "Since" and "At" lines.
+- **The layout:** the map, the order of lines, the section that an item is under, how cells are
+  joined into rectangles, wrapping, and that nothing extra is printed.
+
+To test the output, generated logs go through the whole command. Reports and work lists are compared
+with a separate model, which replays the log one cell at a time. A report with `--since` is also
+compared with the full one. Coats are added at and just before their listed times, and the report is
+read again.
 
 Time and memory grow with the total length of the regions' histories, so a fine grid costs more. A
 log of 3,000 lines took 0.1 seconds on a grid of 200 by 100, and 0.7 seconds and 90 MB on one ten
