@@ -10,13 +10,17 @@ const limits_text = """
   lime,coat,,,1d,2
   """
 
-pub fn run_on(rows: Str, options: Str, more_limits: Str = "") -> CommandResult {
+pub fn run_on_log(log: Str, options: Str, more_limits: Str = "") -> CommandResult {
   var ran = CommandResult {}
   scenarios.run(main.main, autostart: false, () => {
     write_file("limits.csv", "{limits_text}\n{more_limits}")
-    write_file("log.csv", "time,action,area,material\n{rows}\n")
+    write_file("log.csv", log)
     ran = run_command("log.csv --limits limits.csv {options}")
   })
 
   ran
+}
+
+pub fn run_on(rows: Str, options: Str, more_limits: Str = "") -> CommandResult {
+  run_on_log("time,action,area,material\n{rows}\n", options, more_limits)
 }
