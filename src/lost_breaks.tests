@@ -1,8 +1,10 @@
 // A row that's added to a file with no last line break runs on from the row before it.
+import random
 import server/scenarios { CommandResult }
 import ./command { run_on_log }
 import ./limits
-import ./sheet
+import ./sheet { BadSheet }
+import ./work_log
 
 const joined = "it seems to hold another row, so a line break may be missing"
 
@@ -36,4 +38,72 @@ test "a material doesn't vanish into the ignored columns of the limits" {
   expect limits.parse(
     "material,kind,drying_time,note,who,batch\nlime,coat,1d,newwax,coat,2d"
   ) fails bad and bad.mistakes == [sheet.Mistake { line: 2, message: joined }]
+}
+
+// Two of the names could be taken for an action and an area.
+const materials: [[Str; 5]; 4] = [
+  ["salt", "compress", "1d", "20m", "30m"],
+  ["water compress", "compress", "1d", "2h", "none"],
+  ["rinse", "Rinse", "1 h", "", ""],
+  ["B72", "coat", "2d", "", ""],
+]
+
+const work: [[Str; 4]; 5] = [
+  ["2026-05-04 09:00", "apply", "A1:C3", "salt"],
+  ["2026-5-4T9:15:30", "Remove", "b2", ""],
+  ["2026-05-04  09:20", "rinse", "AA10 : B2", ""],
+  ["2026-05-04 09:30", "rinse", "A1", "rinse"],
+  ["2026-05-04 15:00", "coat", "B72", ""],
+]
+
+const remarks: [Str; 6] = ["", "", "sky", "5.5", "P1", "halo, left"]
+
+type Few = Int where 0 <= it <= 4
+type Many = Int where 0 <= it <= 12
+
+// How a file is laid out. Its columns of remarks are among the others, or come after them all.
+data Form { seed: u64, among: Few, after: Many, quotes_all: Bool }
+
+// Returns the header's line and the rows'. A row may leave off any cells that needn't be there.
+fn Form.lines<n>(self, headings: [Str; n], rows: [[Str; n]]) -> List<Text> {
+  var rng = random.new(@seed), order = List.filled_by(n + @among, at => at)
+  rng.shuffle(edit order)
+  order += List.filled_by(@after, at => order.size + at)
+  separator = rng.choice([",", ";", "\t"]) else panic("there's a choice")
+
+  header = order.map(at => if at < n { copy headings[at] } else { "other {at}" })
+  var records: List<List<Text>> = [header]
+  for row in rows {
+    last_needed = order.find_last_where(at => at < n and not row[at].is_empty()) else 0
+    size = last_needed + 1 + rng.below(2) * rng.below(order.size - last_needed)
+    var cells = List<Text>()
+    for at in order[..size] {
+      cells.push(row.get(at) else remarks[rng.below(remarks.size)])
+    }
+
+    records.push(cells)
+  }
+
+  records.map(cells => {
+    cells
+      .map(cell => if @quotes_all or cell.has(',') { "\"{cell}\"" } else { cell })
+      .join(separator)
+  })
+}
+
+// Returns the file once for each of its line breaks, without that one.
+fn with_a_break_lost(lines: [Text]) -> List<Text> {
+  List.filled_by(lines.size - 1, at => lines[..at + 1].join("\n") + lines[at + 1..].join("\n"))
+}
+
+test "in any layout, whole files are read, and one that lacks a line break is refused" (
+  form: Form,
+) {
+  shelf = form.lines(["material", "kind", "drying_time", "max_contact", "rinse_within"], materials)
+  lab = limits.parse(shelf.join("\n"))
+  log = form.lines(["time", "action", "area", "material"], work)
+  expect work_log.parse(log.join("\n"), lab).size == work.size
+
+  for text in with_a_break_lost(log) { expect work_log.parse(text, lab) fails BadSheet { .. } }
+  for text in with_a_break_lost(shelf) { expect limits.parse(text) fails BadSheet { .. } }
 }
