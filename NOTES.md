@@ -18,7 +18,8 @@
    many applications or too little drying. Work that keeps to them isn't. With `--since`, a flagged
    region is either reported in full or counted as left out.
 6. No line is dropped or guessed at. If one can't be understood, there's no report. A line that's
-   read as part of the row above always gets a warning.
+   read as part of the row above always gets a warning, and a row that's joined on to another by a
+   lost line break is never dropped unnoticed.
 7. No removal ends both a compress and another that was laid over it, in that cell, after its time
    had run out.
 8. Where no compress goes on over an overdue one, each ends at the first later removal that reaches
@@ -61,6 +62,8 @@
   quotes stand alone, as ditto marks do, or it joins on a line that looks like another row. Such a
   line has two of a time, an action and an area as cells (in the limits, a kind and a duration), or
   has several separators with no space after them.
+- The header is searched for a joined row too, and so is `material`, where a joined row could reach
+  it. In the limits, a joined row is a second material, kind and drying time.
 - The map is trimmed to what was treated. Histories are never wrapped to the page's width.
 - "Later lines left out" counts the whole log's entries after TIME, even with `--at`.
 - Any line makes a region recent, even a removal that lifts nothing there. It's the line's time that

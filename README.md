@@ -134,6 +134,10 @@ Both are CSV in UTF-8, with a header, and with commas, semicolons or tabs betwee
 cell may have several lines. Since a quote that's left open can swallow a row, a warning on standard
 error names each row that has such a cell. It doesn't change the exit code.
 
+A lost line break joins two rows. So a row is refused if its note and ignored cells hold a second
+time, action and area, ordered and spaced as in the header, even with other text stuck to the front
+of the first. It takes all three, so a joined row that's also mistyped may be missed.
+
 **The log** ([example](example/log.csv)) has a line for each piece of work. Lines may come in any
 order, but those with the same time are taken in the order written.
 
@@ -254,6 +258,8 @@ src/listing.stet and src/main.stet)
 - **That stray quotes never hide a line without a word.** Ditto marks, unclosed quotes and inch
   marks are tried in every position that a column of remarks can have. Telling a hidden line from a
   long note is a judgment (see NOTES.md), so a badly mistyped line may get just the warning.
+- **That a lost line break never hides a row.** Each line break of both files is left out in turn,
+  with their columns in generated orders.
 - **What a printed line says:** all of its words and numbers. That includes the summary's counts and
   region numbers, the names of flags and rectangles, contact times, deadlines, `! was due`, and the
   "Since" and "At" lines.

@@ -1,6 +1,7 @@
 // The lab's own limits for each material that it uses.
 import time
 import unicode
+import ./lost_breaks
 import ./sheet { BadRow, Row }
 
 const required_columns: [Str; 3] = ["material", "kind", "drying_time"]
@@ -111,9 +112,20 @@ fn Limits.add_row(edit self, row: Row) {
   }
 }
 
+fn could_be(key: Str, cell: Str) -> Bool {
+  match key {
+    "kind" => Kind.from_name(cell.lower_ascii()) is not none
+    "drying_time" => time.parse_duration(cell) is not none
+    else => not cell.is_empty()
+  }
+}
+
 fn could_be_material(cells: [Str]) -> Bool {
-  cells.any(cell => Kind.from_name(cell.lower_ascii()) is not none)
-    and cells.any(cell => time.parse_duration(cell) is not none)
+  cells.any(cell => could_be("kind", cell)) and cells.any(cell => could_be("drying_time", cell))
+}
+
+fn is_joined(row: Row) -> Bool {
+  lost_breaks.holds_second_row(row, required_columns, known_columns, could_be)
 }
 
 pub fn parse(text: Str) -> Limits {
@@ -123,6 +135,6 @@ pub fn parse(text: Str) -> Limits {
     coats: Shelf { kind: :coat },
   }
 
-  _ = sheet.map_rows(text, required_columns, could_be_material, row => lab.add_row(row))
+  _ = sheet.map_rows(text, required_columns, could_be_material, is_joined, row => lab.add_row(row))
   lab
 }

@@ -3,6 +3,7 @@ import random
 import server/scenarios { CommandResult }
 import ./command { run_on_log }
 import ./limits
+import ./helpers { limits_text }
 import ./sheet { BadSheet }
 import ./work_log
 
@@ -38,6 +39,49 @@ test "a material doesn't vanish into the ignored columns of the limits" {
   expect limits.parse(
     "material,kind,drying_time,note,who,batch\nlime,coat,1d,newwax,coat,2d"
   ) fails bad and bad.mistakes == [sheet.Mistake { line: 2, message: joined }]
+}
+
+fn is_refused(log: Str) -> Bool {
+  _ = work_log.parse(log, limits.parse(limits_text)) catch bad {
+    expect bad.mistakes == [sheet.Mistake { line: 2, message: joined }]
+    return true
+  }
+
+  false
+}
+
+test "it takes a time, an action and an area, ordered and spaced as in the header" {
+  (others, holds_row) = each(
+    ("2026-05-05 09:00,coat,A1", true),
+    (",,è 12026-05-05 09:00, Coat , a1:B2", true),
+    ("sky2026-05-05 9:5,coat,A1", true),
+    ("2026-05-05 09:00,coat", false),
+    ("2026-05-05 09:00,coat,halo", false),
+    ("2026-05-05 09:00,,coat,A1", false),
+    ("coat,2026-05-05 09:00,A1", false),
+    ("2026-05-05 09:00 or so,coat,A1", false),
+    ("2026-05-05 09:00,top coat,A1", false),
+  )
+  expect is_refused("time,action,area,material,note,,,,\n2026-05-04 09:00,rinse,A1,,{others}")
+    == holds_row
+}
+
+test "the second row is found before the row's own cells, and between them" {
+  expect is_refused(
+    each(
+      "note,a,b,time,action,area,material\n2026-05-05 09:00,coat,B1,2026-05-04 09:00,rinse,A1",
+      "time,a,action,b,area,c,material\n2026-05-04 09:00,2026-05-05 09:00,rinse,coat,A1,B1",
+    )
+  )
+}
+
+test "a name that ends in a kind isn't taken for a second material" {
+  _ = limits.parse(
+    each(
+      "kind,material,maker,drying_time,shelf_life\ncoat,top coat,AB,1d,30d",
+      "kind,drying_time,material,max_contact,rinse_within\ncompress,1d,water compress,2h,none",
+    )
+  )
 }
 
 // Two of the names could be taken for an action and an area.

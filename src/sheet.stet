@@ -13,7 +13,7 @@ pub data BadSheet { mistakes: List<Mistake> }
 // The failure for one row.
 pub data BadRow { message: Text }
 
-pub type Row { pub readonly line: Int, columns: [Text], cells: [Text] }
+pub type Row { pub readonly line: Int, pub readonly columns: [Text], pub readonly cells: [Text] }
 
 // Returns none if the cell is blank, or the row stops before it, or there's no such column.
 pub fn Row.get(self, column: Str) -> Str? {
@@ -55,12 +55,17 @@ fn parse_header(cells: [Text], required: [Str]) -> List<Text> {
   columns
 }
 
-fn parse_row(line: Int, columns: [Text], cells: [Text]) -> Row {
+fn parse_row(line: Int, columns: [Text], cells: [Text], is_joined: fn(Row) -> Bool) -> Row {
   if cells.find_last_where(cell => not cell.is_empty()) is some(last) and last >= columns.size {
     fail BadRow { message: "it has more cells than the header" }
   }
 
-  Row { line, columns, cells }
+  row = Row { line, columns, cells }
+  if is_joined(row) {
+    fail BadRow { message: "it seems to hold another row, so a line break may be missing" }
+  }
+
+  row
 }
 
 // In prose a separator is followed by a space, and a decimal comma by a digit.
@@ -178,11 +183,13 @@ fn separator_of(text: Str, required: [Str]) -> csv.Separator {
 }
 
 // Parses each row below the header, and then fails if anything was wrong. `could_be_row` says
-// whether some cells, in whatever columns, seem to have been meant as a row.
+// whether some cells, in whatever columns, seem to have been meant as a row. `is_joined` says
+// whether a row, or the header, has another stuck on to it.
 pub fn map_rows<T: Owned>(
   text: Str,
   required: [Str],
   could_be_row: fn([Str]) -> Bool,
+  is_joined: fn(Row) -> Bool,
   parse: fn(Row) -> T fails BadRow,
 ) -> List<T> fails BadSheet {
   claim if succeeds { result.size == row_count(text, required) }
@@ -192,10 +199,11 @@ pub fn map_rows<T: Owned>(
   {
     headings = next_cells(edit reader, separator, own_rows: 0, could_be_row) else []
     columns = parse_header(headings, required)
+    _ = parse_row(reader.line, columns, headings, is_joined)
     while next_cells(edit reader, separator, own_rows: 1, could_be_row) is some(cells) {
       invariant parsed.size + mistakes.size + unread_count(reader) == row_count(text, required)
 
-      parsed.push(parse(parse_row(reader.line, columns, cells))) catch bad {
+      parsed.push(parse(parse_row(reader.line, columns, cells, is_joined))) catch bad {
         mistakes.push(Mistake { line: reader.line, message: bad.message })
       }
     }

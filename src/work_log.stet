@@ -2,9 +2,13 @@
 import zone
 import ./grid { Area }
 import ./limits { Coat, Compress, Limits, Rinse }
+import ./lost_breaks
 import ./sheet { BadRow, Row }
 
 const required_columns: [Str; 4] = ["time", "action", "area", "material"]
+
+// The cells that no row leaves blank.
+const key_columns: [Str; 3] = ["time", "action", "area"]
 
 const time_patterns: [Str; 8] = [
   "%F %H:%M", "%F %T", "%FT%H:%M", "%FT%T", "%F %H:%M %z", "%F %T %z", "%FT%H:%M %z", "%FT%T %z",
@@ -84,12 +88,22 @@ fn parse_action(row: Row, lab: Limits) -> Action {
   }
 }
 
+// A time counts here even if it would be refused, since its row was still meant as one.
+fn could_be(key: Str, cell: Str) -> Bool {
+  match key {
+    "time" => time_patterns.any(pattern => zone.parse(pattern, cell) is not none)
+    "action" => cell.lower_ascii() is "apply" | "remove" | "rinse" | "coat"
+    else => Area.parse(cell) is not none
+  }
+}
+
 // Two of a time, an action and an area are enough, since the third may be mistyped.
 fn could_be_entry(cells: [Str]) -> Bool {
-  has_time = cells.any(cell => time_patterns.any(pattern => zone.parse(pattern, cell) is not none))
-  has_action = cells.any(cell => cell.lower_ascii() is "apply" | "remove" | "rinse" | "coat")
-  has_area = cells.any(cell => Area.parse(cell) is not none)
-  Int(has_time) + Int(has_action) + Int(has_area) >= 2
+  key_columns.count(key => cells.any(cell => could_be(key, cell))) >= 2
+}
+
+fn is_joined(row: Row) -> Bool {
+  lost_breaks.holds_second_row(row, key_columns, required_columns, could_be)
 }
 
 // The entries are in order of time, and those with the same time are in the order of their lines.
@@ -108,7 +122,7 @@ pub fn parse(text: Str, lab: Limits) -> List<Entry> {
   claim if succeeds { is_in_order(result) }
 
   var log_has_offsets: Bool? = none
-  var entries = sheet.map_rows(text, required_columns, could_be_entry, row => {
+  var entries = sheet.map_rows(text, required_columns, could_be_entry, is_joined, row => {
     written_time = row.required("time").words().list().join(" ")
     parsed = parse_time(written_time)
     has_offset = parsed.offset is not none
