@@ -250,3 +250,63 @@ test "--at may be far too large to visit each cell" with scenarios {
   expect run_on(rows, "--now '2026-05-04 09:00' --at A1:ZZZZZZZZZZZ9999999999999999")
     == CommandResult { exit_code: 1, stdout }
 }
+
+test "a wall that may be wet from a compress that wasn't logged isn't offered for a coat"
+    with scenarios {
+  rows = """
+    2026-05-01 09:00,rinse,A1:C1,
+    2026-05-04 11:00,remove,B1:C1,
+    """
+  stdout = """
+    At 2026-05-04 11:05. Later lines left out: 0.
+
+    Remove
+      nothing
+
+    Rinse
+      nothing
+
+    Check
+    ! removal of line 3 lifts nothing (2 cells): B1:C1
+
+    Coat with lime
+      now (1 cell): A1
+      after the work above (2 cells): B1:C1
+
+    """
+  expect run_on(rows, "--now '2026-05-04 11:05'") == CommandResult { exit_code: 1, stdout }
+}
+
+test "--at trims the stray removals, but doesn't make any" with scenarios {
+  rows = """
+    2026-05-01 09:00,coat,D1,lime
+    2026-05-02 09:00,coat,D1,lime
+    2026-05-04 09:00,apply,A1,pulp
+    2026-05-04 10:00,remove,A1:B1,
+    2026-05-04 11:00,remove,D1:F1,
+    2026-05-04 10:30,remove,C1:D1,salt
+    2026-05-04 11:10,remove,H1,
+    2026-05-04 13:00,remove,B1,
+    """
+  stdout = """
+    At 2026-05-04 12:00. Later lines left out: 1.
+
+    Remove
+      nothing
+
+    Rinse
+      nothing
+
+    Check
+    ! removal of line 7 lifts nothing (2 cells): C1:D1
+    ! removal of line 6 lifts nothing (2 cells): D1:E1
+
+    Coat with lime
+      now (1 cell): B1
+      after the work above (2 cells): C1, E1
+      no more (1 cell): D1
+
+    """
+  expect run_on(rows, "--now '2026-05-04 12:00' --at B1:E1")
+    == CommandResult { exit_code: 1, stdout }
+}
