@@ -94,7 +94,7 @@ fn Spot.treat(edit self, event: Event) {
 }
 
 // Returns the cell as it is at the last tick, when rinses may still be to come.
-pub fn replay_up_to(log: [Work], cell: Cell, last: Tick) -> Spot {
+fn replay_up_to(log: [Work], cell: Cell, last: Tick) -> Spot {
   var spot = Spot {}
   for tick in 0..=last {
     for at, work in log {
@@ -144,9 +144,7 @@ fn expect_same(dossier: Dossier, spot: Spot) {
   expect Set.of(dossier.findings).size == dossier.findings.size
 }
 
-// Returns what became of each of `wall_cells()`.
-pub fn replay_wall(log: [Work]) -> List<Spot> {
-  var spots = wall_cells().map(cell => replay(log, cell))
+fn flag_strays(edit spots: [Spot]) {
   useful_removals = spots.flat_map(spot => spot.contacts.map(contact => contact.1))
   for edit spot in spots {
     for event in copy spot.done {
@@ -155,7 +153,23 @@ pub fn replay_wall(log: [Work]) -> List<Spot> {
       }
     }
   }
+}
 
+pub fn Spot.strays(self) -> List<Event> {
+  @done.filter(event => @flags.has((event.line, :stray_removal)))
+}
+
+// Returns what became of each of `wall_cells()`.
+pub fn replay_wall(log: [Work]) -> List<Spot> {
+  var spots = wall_cells().map(cell => replay(log, cell))
+  flag_strays(edit spots)
+  spots
+}
+
+// Returns each of `wall_cells()` as it is at the last tick.
+pub fn replay_wall_up_to(log: [Work], last: Tick) -> List<Spot> {
+  var spots = wall_cells().map(cell => replay_up_to(log, cell, last))
+  flag_strays(edit spots)
   spots
 }
 

@@ -34,7 +34,7 @@ spec fn Dossier.runs_forward(self) -> Bool {
 }
 
 // The removal on this line of the log ends a contact in some region.
-spec fn lifts_anything(line: Int, wall: [Dossier]) -> Bool {
+pub spec fn lifts_anything(line: Int, wall: [Dossier]) -> Bool {
   any dossier in wall {
     any contact in dossier.contacts {
       contact.removal is some(removal) and dossier.history.get(removal.step)?.line == line

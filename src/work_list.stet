@@ -29,6 +29,16 @@ spec fn is_untreated(cell: Cell, entries: [Entry], area: Area?) -> Bool {
   area is some(bounds) and bounds.has(cell) and not entries.any(entry => entry.area.has(cell))
 }
 
+spec fn is_stray(entry: Entry, wall: [Dossier]) -> Bool {
+  entry.action is :remove(_) and not survey.lifts_anything(entry.line, wall)
+}
+
+spec fn allows_coat(items: [Item], cell: Cell) -> Bool {
+  any item in items {
+    item.need is :coat(_, :now | :from(_) | :untreated) and item.has(cell)
+  }
+}
+
 fn order_in_section(need: Need) -> (Int, Int) {
   match need {
     :remove(chore) | :rinse(chore) => (chore.deadline, chore.line)
@@ -157,6 +167,14 @@ pub fn draw_up(entries: [Entry], coats: [Coat], now: Second, area: Area?) -> Lis
           }
         }
       }
+    }
+  }
+
+  // A removal that lifts nothing may have ended a compress that wasn't logged, and left the wall
+  // wet. So no coat is allowed on any cell that it reached.
+  claim last survey.examine returned wall and every entry in entries {
+    every cell: Cell {
+      if is_stray(entry, wall) and entry.area.has(cell) { not allows_coat(result, cell) }
     }
   }
 

@@ -25,13 +25,22 @@ fn chore_label(compress: model.Event, minutes_allowed: Int, now: Int) -> Label {
   Label { order: (due, compress.line), words }
 }
 
+fn stray_label(removal: model.Event) -> Label {
+  words = "! removal of line {removal.line} lifts nothing"
+  Label { order: (removal.minute, removal.line), words }
+}
+
+fn has_work(spot: Spot) -> Bool {
+  spot.lying.size + spot.unrinsed.size + spot.strays().size > 0
+}
+
 fn coat_label(spot: Spot, coat: Job, now: Int) -> Label {
   if spot.done.is_empty() { return Label { order: (5, 0), words: "  untreated" } }
   if spot.done.count(event => event.job == coat) >= coat.most {
     return Label { order: (4, 0), words: "  no more" }
   }
 
-  if spot.lying.size + spot.unrinsed.size > 0 {
+  if has_work(spot) {
     return Label { order: (3, 0), words: "  after the work above" }
   }
 
@@ -55,8 +64,9 @@ fn section(title: Str, spots: [(Cell, Spot)], labels_of: fn(Spot) -> List<Label>
 fn modeled_list(log: [Work], tick: Tick, place: Area?) -> CommandResult {
   now = tick * 10
   var spots = List<(Cell, Spot)>()
-  for cell in wall_cells() {
-    spot = model.replay_up_to(log, cell, tick)
+  wall = model.replay_wall_up_to(log, tick)
+  for at, cell in wall_cells() {
+    spot = wall[at]
     if place?.has(cell) else (not spot.done.is_empty()) { spots.push((cell, spot)) }
   }
 
@@ -69,11 +79,15 @@ fn modeled_list(log: [Work], tick: Tick, place: Area?) -> CommandResult {
     spot.unrinsed.map(compress => chore_label(compress, model.minutes_to_rinse_salt, now))
   })
 
+  if spots.any(((_, spot)) => not spot.strays().is_empty()) {
+    stdout += section("Check", spots, spot => spot.strays().map(stray_label))
+  }
+
   for coat in [Job.lime, Job.silicate] {
     stdout += section("Coat with {coat.material}", spots, spot => [coat_label(spot, coat, now)])
   }
 
-  has_chores = spots.any(((_, spot)) => spot.lying.size + spot.unrinsed.size > 0)
+  has_chores = spots.any(((_, spot)) => has_work(spot))
   CommandResult { exit_code: if has_chores { 1 } else { 0 }, stdout }
 }
 
