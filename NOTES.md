@@ -31,6 +31,7 @@
     gains no flag there. One that goes on before its `from` time is flagged "too soon".
 12. With `--since`, a region whose history has a line at TIME or later has the same number, history
     and flags as in the full report.
+13. The work list never allows a coat on a cell that a stray removal has reached by TIME.
 
 ## Other rules
 - Cells have the same history if the same lines of the log cover them. So a region may be in several
@@ -65,6 +66,7 @@
 - The header is searched for a joined row too, and so is `material`, where a joined row could reach
   it. In the limits, a joined row is a second material, kind and drying time.
 - The map is trimmed to what was treated. Histories are never wrapped to the page's width.
+- A stray removal stays under Check until the log is mended. Time and later rinses don't clear it.
 - "Later lines left out" counts the whole log's entries after TIME, even with `--at`.
 - Any line makes a region recent, even a removal that lifts nothing there. It's the line's time that
   counts, so work that's logged late, with a time before TIME, doesn't.

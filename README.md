@@ -112,21 +112,32 @@ times are given in TIME's offset, if it has one, and with seconds only if those 
 
 Both go by deadline and then by line, and say `! was due` once the deadline has passed.
 
+**Check** comes next, and is printed only if it has items. It has each
+[stray removal](#whats-flagged), by time and then by line, since an application may be missing from
+the log and the wall may be wet. With `--at`, it's still the removal's whole area that decides
+whether it's stray.
+
+```
+Check
+! removal of line 3 lifts nothing (2 cells): B1:C1
+```
+
 **Coat with** comes once for each coat, in the order of the limits. A treated cell goes under the
 first of these that fits. They're printed in the opposite order, with the earliest `from` first.
 
 | Item | The cell |
 |-|-|
 | `no more` | Has had this coat `max_applications` times or more. |
-| `after the work above` | Is under Remove or Rinse. |
+| `after the work above` | Is under Remove, Rinse or Check. |
 | `from` and a time | Is still drying. That's when the last of its wettings has dried. |
 | `now` | May be coated. An old flag doesn't hold a coat back. |
 
-A section with no items says `nothing`. With `--at`, items have only the cells inside that area, and
-those that no work has reached by TIME come last in each coat's section, as `untreated`.
+Any other section with no items says `nothing`. With `--at`, items have only the cells inside that
+area, and those that no work has reached by TIME come last in each coat's section, as
+`untreated`.
 
-It exits with 1 if anything is listed under Remove or Rinse, and otherwise with 0. Failures have the
-same codes as for the report. A bad TIME is refused with 2, and so is `--all` with `--now`.
+It exits with 1 if anything is listed under Remove, Rinse or Check, and otherwise with 0. Failures
+have the same codes as for the report. A bad TIME is refused with 2, and so is `--all` with `--now`.
 
 ## The two files
 
@@ -241,14 +252,16 @@ src/listing.stet and src/main.stet)
 - It goes by just the work at TIME or before it. With `--at`, it has just the cells in that area.
 - Every compress that's still on, and every rinse that's still owed, has one item for each deadline,
   with exactly its cells. There's nothing else to remove or rinse.
+- Every stray removal has one item to check, with exactly its cells, and there's nothing else to
+  check. No coat is allowed on a cell that one has reached.
 - For each coat, every treated cell is in exactly one item, the one that
   [the table of items](#the-work-list) gives. `untreated` has just the rest of the `--at` area. No
   item is empty.
 - If the next work on a treated cell is a coat that the list allows, at its time or later, the
   report gains no flag there. This isn't proved for "stray removal".
 - If that coat goes on before its `from` time, it's flagged "too soon".
-- Each section is printed with a line for each of its items. The exit code is 1 if there's anything
-  to remove or rinse, and otherwise 0.
+- Each item is printed. The exit code is 1 if there's anything to remove, rinse or check, and
+  otherwise 0.
 
 **The rest is only tested:**
 

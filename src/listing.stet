@@ -10,12 +10,13 @@ import ./work_list { Item }
 // What a list is printed with, apart from its items.
 pub data Page { now: GivenTime, left_out: Int, width: Int }
 
-type Section = remove | rinse | coat(Coat)
+type Section = remove | rinse | check | coat(Coat)
 
 fn Section.of(need: Need) -> Section {
   match need {
     :remove(_) => :remove
     :rinse(_) => :rinse
+    :check(_) => :check
     :coat(coat, _) => :coat(coat)
   }
 }
@@ -24,6 +25,7 @@ fn Section.title(self) -> Text {
   match self {
     :remove => "Remove"
     :rinse => "Rinse"
+    :check => "Check"
     :coat(coat) => "Coat with {printf.replace_control_chars(coat.name)}"
   }
 }
@@ -37,6 +39,7 @@ fn describe_chore(chore: Chore, now: GivenTime) -> Text {
 fn describe(need: Need, now: GivenTime) -> Text {
   match need {
     :remove(chore) | :rinse(chore) => describe_chore(chore, now)
+    :check(stray) => "! removal of line {stray.line} lifts nothing"
     :coat(_, :now) => "  now"
     :coat(_, :from(dry)) => "  from {now.format(dry)}"
     :coat(_, :after_chores) => "  after the work above"
@@ -56,6 +59,7 @@ fn section_lines(section: Section, items: [Item], page: Page) -> List<Text> {
   }
 
   listed = items.filter(item => Section.of(item.need) == section).map(item => item_line(item, page))
+  if listed.is_empty() and section is :check { return [] }
   heading: List<Text> = ["", section.title()]
   heading + if listed.is_empty() { ["  nothing"] } else { listed }
 }
@@ -73,10 +77,10 @@ fn headline(page: Page) -> Text {
 }
 
 fn sections(coats: [Coat]) -> List<Section> {
-  claim result.has(:remove) and result.has(:rinse)
+  claim result.has(:remove) and result.has(:rinse) and result.has(:check)
   claim every coat in coats { result.has(:coat(coat)) }
 
-  [Section.remove, Section.rinse] + coats.map(coat => Section.coat(coat))
+  [Section.remove, Section.rinse, Section.check] + coats.map(coat => Section.coat(coat))
 }
 
 pub fn print(items: [Item], coats: [Coat], page: Page) {

@@ -19,8 +19,8 @@ import ./work_log { Entry }
 type Width = Int where it >= 1
 
 // Turns a fresco conservators' work log into a history for every patch of the wall.
-// Exits with 1 if anything is flagged (or with --now, has to be removed or rinsed), and with 2 if a
-// file can't be understood.
+// Exits with 1 if anything is flagged (or with --now, has to be removed, rinsed or checked), and
+// with 2 if a file can't be understood.
 data Options {
   log: cli.File,  // CSV: time, action (apply, remove, rinse or coat), area, material, note
   // CSV: material, kind, max_contact, rinse_within, drying_time, max_applications
@@ -162,7 +162,7 @@ fn list_work(entries: [Entry], coats: [Coat], written_now: Str, options: Options
       and area == options.at
   }
 
-  // It's printed, and the exit code says whether it has anything to remove or rinse.
+  // It's printed, and the exit code says whether it has anything to remove, rinse or check.
   claim if succeeds {
     last work_list.draw_up returned items
       and listing.print(items: items, coats: coats) returned _
@@ -174,7 +174,7 @@ fn list_work(entries: [Entry], coats: [Coat], written_now: Str, options: Options
   items = work_list.draw_up(done, coats, now.moment.seconds(), options.at)
   page = Page { now, left_out: entries.size - done.size, width: options.width }
   listing.print(items, coats, page)
-  if items.any(item => item.need is :remove(_) | :rinse(_)) { :flagged } else { :clear }
+  if items.any(item => item.need is :remove(_) | :rinse(_) | :check(_)) { :flagged } else { :clear }
 }
 
 fn run(options: Options) -> Outcome {

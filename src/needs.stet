@@ -9,10 +9,13 @@ import ./times { Second }
 // Work that has to be done on the compress of one line of the log.
 pub data Chore { deadline: Second, line: Int, material: Text }
 
+// A removal that lifts nothing anywhere in its area, so that someone has to check the log.
+pub data Stray { time: Moment, line: Int }
+
 // When a coat may go on.
 pub type Readiness = now | from(Second) | after_chores | no_more | untreated
 
-pub type Need = remove(Chore) | rinse(Chore) | coat(Coat, Readiness)
+pub type Need = remove(Chore) | rinse(Chore) | check(Stray) | coat(Coat, Readiness)
 
 fn chore_for(dossier: Dossier, contact: Contact, since: Size, limit: Duration) -> Chore {
   Chore {
@@ -74,6 +77,21 @@ fn rinses(dossier: Dossier) -> List<Chore> {
   chores
 }
 
+fn strays(dossier: Dossier) -> List<Stray> {
+  claim every stray: Stray { result.has(stray) == owed.is_check(stray, dossier) }
+  claim (result.size > 0) == any finding in dossier.findings { finding.problem is :stray_removal }
+
+  var found = List<Stray>()
+  for finding in dossier.findings {
+    if finding.problem is :stray_removal {
+      entry = dossier.history[finding.step]
+      found.push(Stray { time: entry.time, line: entry.line })
+    }
+  }
+
+  found
+}
+
 // Returns when the last of the region's wettings has dried, or none if it was never wet.
 fn dry_from(dossier: Dossier) -> Second? {
   proved require contacts.is_pairing(dossier.contacts, dossier.history)
@@ -108,6 +126,7 @@ pub fn of(dossier: Dossier, coats: [Coat], now: Second) -> List<Need> {
 
   chores = removals(dossier).map(chore => Need.remove(chore))
     + rinses(dossier).map(chore => Need.rinse(chore))
+    + strays(dossier).map(stray => Need.check(stray))
   has_chores = not chores.is_empty()
   chores + coats.map(coat => Need.coat(coat, readiness(dossier, coat, has_chores, now)))
 }

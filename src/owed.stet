@@ -3,7 +3,7 @@
 import ./contacts { Contact }
 import ./grounds
 import ./limits { Coat }
-import ./needs { Chore, Need, Readiness }
+import ./needs { Chore, Need, Readiness, Stray }
 import ./survey { Dossier }
 import ./work_log { Entry }
 
@@ -48,8 +48,19 @@ pub spec fn is_rinse(chore: Chore, dossier: Dossier) -> Bool {
   }
 }
 
+// It takes the whole wall to show that a removal is stray, so this goes by the survey's findings.
+pub spec fn is_check(stray: Stray, dossier: Dossier) -> Bool {
+  any finding in dossier.findings {
+    finding.problem is :stray_removal
+      and dossier.history.get(finding.step) is some(entry)
+      and entry.time == stray.time
+      and entry.line == stray.line
+  }
+}
+
 pub spec fn has_chores(dossier: Dossier) -> Bool {
   any contact in dossier.contacts { contact.removal is none or awaits_rinse(contact, dossier) }
+    or any finding in dossier.findings { finding.problem is :stray_removal }
 }
 
 pub spec fn is_dry_at(second: Int, dossier: Dossier) -> Bool {
@@ -80,6 +91,7 @@ pub spec fn is_need(need: Need, dossier: Dossier, coats: [Coat], now: Int) -> Bo
   match need {
     :remove(chore) => is_removal(chore, dossier)
     :rinse(chore) => is_rinse(chore, dossier)
+    :check(stray) => is_check(stray, dossier)
     :coat(coat, readiness) => coats.has(coat) and is_readiness(readiness, coat, dossier, now)
   }
 }

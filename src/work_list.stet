@@ -1,7 +1,7 @@
 // Gathers the regions' needs into the items of a work list.
 import ./grid { Area, Cell }
 import ./limits { Coat }
-import ./needs { Need, Readiness }
+import ./needs { Need, Readiness, Stray }
 import ./owed
 import ./regions
 import ./survey { Dossier }
@@ -42,6 +42,7 @@ spec fn allows_coat(items: [Item], cell: Cell) -> Bool {
 fn order_in_section(need: Need) -> (Int, Int) {
   match need {
     :remove(chore) | :rinse(chore) => (chore.deadline, chore.line)
+    :check(stray) => (stray.time.seconds(), stray.line)
     :coat(_, :now) => (0, 0)
     :coat(_, :from(dry)) => (1, dry)
     :coat(_, :after_chores) => (2, 0)
@@ -117,6 +118,10 @@ fn untreated_items(entries: [Entry], coats: [Coat], area: Area) -> List<Item> {
     }
   }
 
+  claim every item in result {
+    every cell: Cell { item.has(cell) == is_untreated(cell, entries, area) }
+  }
+
   outline = regions.outline_without(area, entries.map(entry => entry.area))
   if outline.is_empty() { return [] }
   coats.map(coat => Item { need: :coat(coat, :untreated), outline })
@@ -167,6 +172,19 @@ pub fn draw_up(entries: [Entry], coats: [Coat], now: Second, area: Area?) -> Lis
           }
         }
       }
+    }
+  }
+
+  // Each stray removal is to be checked, at just its cells that were asked about.
+  claim last survey.examine returned wall and every stray: Stray {
+    every cell: Cell {
+      lists(result, :check(stray), cell)
+        == (is_asked_about(cell, area) and any entry in entries {
+          is_stray(entry, wall)
+            and entry.area.has(cell)
+            and entry.time == stray.time
+            and entry.line == stray.line
+        })
     }
   }
 
