@@ -42,7 +42,9 @@ test "a rinse is owed from each cell's own removal, and doesn't count over a com
 
     Rinse
     ! was due 2026-05-04 09:40, salt of line 2 (3 cells): A1:B1, D1
+        remove first (1 cell): D1
       by 2026-05-04 09:45, salt of line 2 (3 cells): A2:B2, D2
+        remove first (1 cell): D2
 
     Coat with lime
       from 2026-05-06 09:10 (1 cell): C1
@@ -68,6 +70,7 @@ test "a forgotten compress is still listed after a newer one comes off" with sce
 
     Rinse
       by 2026-05-11 09:45, salt of line 3 (1 cell): B1
+        remove first (1 cell): B1
 
     Coat with lime
       from 2026-05-13 09:15 (1 cell): C1
@@ -309,4 +312,44 @@ test "--at trims the stray removals, but doesn't make any" with scenarios {
     """
   expect run_on(rows, "--now '2026-05-04 12:00' --at B1:E1")
     == CommandResult { exit_code: 1, stdout }
+}
+
+test "a rinse says where a compress has to come off first" with scenarios {
+  rows = """
+    2026-05-04 09:00,apply,A1:C1,salt
+    2026-05-04 09:15,remove,A1:C1,
+    2026-05-04 09:20,apply,B1:D1,pulp
+    2026-05-04 09:25,remove,C1,pulp
+    """
+  stdout = """
+    At 2026-05-04 09:30. Later lines left out: 0.
+
+    Remove
+      by 2026-05-04 11:20, pulp of line 4 (2 cells): B1, D1
+
+    Rinse
+      by 2026-05-04 09:45, salt of line 2 (3 cells): A1:C1
+        remove first (1 cell): B1
+
+    Coat with lime
+      after the work above (4 cells): A1:D1
+
+    """
+  expect run_on(rows, "--now '2026-05-04 09:30'") == CommandResult { exit_code: 1, stdout }
+}
+
+test "the cells to uncover wrap like an item's" with scenarios {
+  rows = """
+    2026-05-04 09:00,apply,A1:E1,salt
+    2026-05-04 09:15,remove,A1:E1,
+    2026-05-04 09:20,apply,A1:E1,pulp
+    2026-05-04 09:25,remove,B1,
+    2026-05-04 09:25,remove,D1,
+    """
+  expect run_on(rows, "--now '2026-05-04 09:30' -w 36").stdout.contains("""
+    (5 cells): A1:E1
+        remove first (3 cells): A1, C1,
+                                E1
+
+    """)
 }
