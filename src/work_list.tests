@@ -49,13 +49,22 @@ fn coat_label(spot: Spot, coat: Job, now: Int) -> Label {
   Label { order: (1, dry), words: if dry == now { "  now" } else { "  from {time_at(dry)}" } }
 }
 
+fn line_of(words: Str, spots: [(Cell, Spot)]) -> Text {
+  names = plain_outline(spots.map(((cell, _)) => cell)).map(area => area.name()).join(", ")
+  "{words} ({spots.size.with_noun("cell")}): {names}\n"
+}
+
 fn section(title: Str, spots: [(Cell, Spot)], labels_of: fn(Spot) -> List<Label>) -> Text {
   var text = ""
   labels = Set.of(spots.flat_map(((_, spot)) => labels_of(spot))).keys()
   for label in labels.sorted_by(label => label.order) {
-    cells = spots.filter(((_, spot)) => labels_of(spot).has(label)).map(((cell, _)) => cell)
-    names = plain_outline(cells).map(area => area.name()).join(", ")
-    text.add("{label.words} ({cells.size.with_noun("cell")}): {names}\n")
+    listed = spots.filter(((_, spot)) => labels_of(spot).has(label))
+    text.add(line_of(label.words, listed))
+
+    covered = listed.filter(((_, spot)) => not spot.lying.is_empty())
+    if title == "Rinse" and not covered.is_empty() {
+      text.add(line_of("    remove first", covered))
+    }
   }
 
   "\n{title}\n{if text.is_empty() { "  nothing\n" } else { text }}"
@@ -159,5 +168,21 @@ test "a coat gains no flag from its listed time on, and is too soon before it" (
       expect hasty.size == old_flags.size + 1
       expect hasty[old_flags.size].starts_with("    ! too soon")
     }
+  })
+}
+
+test "a rinse settles what's owed, unless the list says to remove something first" (
+  jobs: List<(Tick, Job)>,
+  tick: Tick,
+) with scenarios {
+  // The log begins with a residue, since few generated ones leave a rinse to be done.
+  residue: List<(Tick, Job)> = [(0, :salt), (0, :remove_salt)]
+  rows = model.rows_of(in_one_cell(residue + jobs.filter(job => job.0 <= tick)))
+  now = time_at(tick * 10)
+  scenarios.run(main.main, autostart: false, () => {
+    list = run_on(rows, "--now '{now}'").stdout
+    is_settled =
+      run_on("{rows}\n{now},rinse,A1", "--now '{now}'").stdout.contains("Rinse\n  nothing")
+    expect is_settled == not list.contains("remove first")
   })
 }
