@@ -32,6 +32,7 @@
 12. With `--since`, a region whose history has a line at TIME or later has the same number, history
     and flags as in the full report.
 13. The work list never allows a coat on a cell that a stray removal has reached by TIME.
+14. A Rinse item's `remove first` line has exactly those of its cells that are also under Remove.
 
 ## Other rules
 - Cells have the same history if the same lines of the log cover them. So a region may be in several

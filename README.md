@@ -108,7 +108,13 @@ times are given in TIME's offset, if it has one, and with seconds only if those 
   after it went on.
 - **Rinse** has an item for each compress and deadline, at the cells where it has come off and still
   needs a rinse. That's due `rinse_within` after its removal there. A rinse doesn't count where any
-  compress is lying, and is no longer listed once a coat has covered the residue.
+  compress is lying, and is no longer listed once a coat has covered the residue. If a compress is
+  still lying on some of an item's cells, a line just under it names them:
+
+  ```
+    by 2026-05-04 09:45, salt of line 2 (3 cells): A1:C1
+      remove first (1 cell): B1
+  ```
 
 Both go by deadline and then by line, and say `! was due` once the deadline has passed.
 
@@ -252,6 +258,7 @@ src/listing.stet and src/main.stet)
 - It goes by just the work at TIME or before it. With `--at`, it has just the cells in that area.
 - Every compress that's still on, and every rinse that's still owed, has one item for each deadline,
   with exactly its cells. There's nothing else to remove or rinse.
+- A rinse's `remove first` has exactly those of its cells that are also under Remove.
 - Every stray removal has one item to check, with exactly its cells, and there's nothing else to
   check. No coat is allowed on a cell that one has reached.
 - For each coat, every treated cell is in exactly one item, the one that

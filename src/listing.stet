@@ -15,7 +15,7 @@ type Section = remove | rinse | check | coat(Coat)
 fn Section.of(need: Need) -> Section {
   match need {
     :remove(_) => :remove
-    :rinse(_) => :rinse
+    :rinse(_) | :remove_first(_) => :rinse
     :check(_) => :check
     :coat(coat, _) => :coat(coat)
   }
@@ -39,6 +39,7 @@ fn describe_chore(chore: Chore, now: GivenTime) -> Text {
 fn describe(need: Need, now: GivenTime) -> Text {
   match need {
     :remove(chore) | :rinse(chore) => describe_chore(chore, now)
+    :remove_first(_) => "    remove first"
     :check(stray) => "! removal of line {stray.line} lifts nothing"
     :coat(_, :now) => "  now"
     :coat(_, :from(dry)) => "  from {now.format(dry)}"

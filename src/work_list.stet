@@ -1,7 +1,7 @@
 // Gathers the regions' needs into the items of a work list.
 import ./grid { Area, Cell }
 import ./limits { Coat }
-import ./needs { Need, Readiness, Stray }
+import ./needs { Chore, Need, Readiness, Stray }
 import ./owed
 import ./regions
 import ./survey { Dossier }
@@ -39,15 +39,16 @@ spec fn allows_coat(items: [Item], cell: Cell) -> Bool {
   }
 }
 
-fn order_in_section(need: Need) -> (Int, Int) {
+fn order_in_section(need: Need) -> (Int, Int, Int) {
   match need {
-    :remove(chore) | :rinse(chore) => (chore.deadline, chore.line)
-    :check(stray) => (stray.time.seconds(), stray.line)
-    :coat(_, :now) => (0, 0)
-    :coat(_, :from(dry)) => (1, dry)
-    :coat(_, :after_chores) => (2, 0)
-    :coat(_, :no_more) => (3, 0)
-    :coat(_, :untreated) => (4, 0)
+    :remove(chore) | :rinse(chore) => (chore.deadline, chore.line, 0)
+    :remove_first(chore) => (chore.deadline, chore.line, 1)
+    :check(stray) => (stray.time.seconds(), stray.line, 0)
+    :coat(_, :now) => (0, 0, 0)
+    :coat(_, :from(dry)) => (1, dry, 0)
+    :coat(_, :after_chores) => (2, 0, 0)
+    :coat(_, :no_more) => (3, 0, 0)
+    :coat(_, :untreated) => (4, 0, 0)
   }
 }
 
@@ -127,6 +128,34 @@ fn untreated_items(entries: [Entry], coats: [Coat], area: Area) -> List<Item> {
   coats.map(coat => Item { need: :coat(coat, :untreated), outline })
 }
 
+spec fn has_one_region_per_cell(wall: [Dossier]) -> Bool {
+  every cell: Cell {
+    every j in 0..wall.size {
+      every i in 0..j { not (wall[i].region.has(cell) and wall[j].region.has(cell)) }
+    }
+  }
+}
+
+// A cell's rinse and its removal are needs of the same region.
+proof fn rinse_meets_removal(chore: Chore, cell: Cell, wall: [Dossier], coats: [Coat], now: Int) {
+  require has_one_region_per_cell(wall)
+  claim is_needed_at(cell, :remove_first(chore), wall, coats, now)
+    == (is_needed_at(cell, :rinse(chore), wall, coats, now)
+      and any other: Chore { is_needed_at(cell, :remove(other), wall, coats, now) })
+
+  prove every dossier in wall {
+    every other: Chore {
+      owed.is_need(:remove(other), dossier, coats, now) == owed.is_removal(other, dossier)
+    }
+  }
+
+  prove every dossier in wall {
+    owed.is_need(:remove_first(chore), dossier, coats, now)
+      == (owed.is_need(:rinse(chore), dossier, coats, now)
+        and any other: Chore { owed.is_need(:remove(other), dossier, coats, now) })
+  }
+}
+
 // Lists what these entries leave to be done in one area, or else on the whole wall.
 pub fn draw_up(entries: [Entry], coats: [Coat], now: Second, area: Area?) -> List<Item> {
   proved require work_log.is_in_order(entries)
@@ -175,6 +204,15 @@ pub fn draw_up(entries: [Entry], coats: [Coat], now: Second, area: Area?) -> Lis
     }
   }
 
+  // "Remove first" has just those cells of its rinse that are also under Remove.
+  claim every chore: Chore {
+    every cell: Cell {
+      lists(result, :remove_first(chore), cell)
+        == (lists(result, :rinse(chore), cell)
+          and any other: Chore { lists(result, :remove(other), cell) })
+    }
+  }
+
   // Each stray removal is to be checked, at just its cells that were asked about.
   claim last survey.examine returned wall and every stray: Stray {
     every cell: Cell {
@@ -196,8 +234,19 @@ pub fn draw_up(entries: [Entry], coats: [Coat], now: Second, area: Area?) -> Lis
     }
   }
 
-  var items = treated_items(survey.examine(entries), coats, now, area)
+  dossiers = survey.examine(entries)
+  var items = treated_items(dossiers, coats, now, area)
   if area is some(bounds) { items += untreated_items(entries, coats, bounds) }
   items.sort_by(item => order_in_section(item.need))
+  prove every chore: Chore {
+    every cell: Cell {
+      is_needed_at(cell, :remove_first(chore), dossiers, coats, now)
+        == (is_needed_at(cell, :rinse(chore), dossiers, coats, now)
+          and any other: Chore { is_needed_at(cell, :remove(other), dossiers, coats, now) })
+    }
+  } by {
+    rinse_meets_removal(chore, cell, dossiers, coats, now)
+  }
+
   items
 }
