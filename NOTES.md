@@ -52,7 +52,8 @@
 - A removal that lifts nothing in a region is still part of its history, but doesn't wet it.
 - Headings, actions, kinds, materials and cell names ignore case. Blank rows and other columns are
   ignored, and a row may leave off its last cells.
-- Minutes and seconds need two digits. A month, a day or an hour may have one.
+- Minutes and seconds need two digits. A month or a day may have one, and so may an hour of 0, 7, 8
+  or 9.
 - A UTC offset has to be whole quarter hours from -12:00 to +14:00. A time that could be a span
   within a day, such as `09:00-10:00`, is refused. With seconds, `09:00:00-10:00` has an offset.
   No other negative offset needs seconds, so `23:00-01:00` is a time with an offset.

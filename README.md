@@ -166,6 +166,10 @@ order, but those with the same time are taken in the order written.
 | `material` | A name from the limits. It may be blank if they have only one of that kind. A `remove` with a blank lifts compresses of any material. |
 | `note` | Optional. It's shown in the histories. |
 
+Times are on the 24-hour clock. An hour from 1 to 6 that's written with one digit is refused, in the
+log and in TIME, since `3:00` may mean the afternoon. Write `15:00`, or `03:00` for the night. The
+rule has a limit: `7:00` and `03:00` always mean the morning, even if you meant 19:00 or 15:00.
+
 **The limits** ([example](example/limits.csv)) have a line for each material. The example's numbers
 are made up, and aren't advice. Times are written like `20m`, `1h30m` or `2d`, and meeting a limit
 exactly is allowed.

@@ -123,7 +123,7 @@ pub fn Spot.as_reported_since(self, since: Tick) -> Spot {
 pub fn time_of(tick: Tick) -> Text { "2026-05-04 0{tick / 6}:{tick % 6}0" }
 
 fn Work.row(self) -> Text {
-  "2026-05-04 {@tick / 6}:{@tick % 6}0,{@job.verb.name},{@corners.area()},{@job.material}"
+  "{time_of(@tick)},{@job.verb.name},{@corners.area()},{@job.material}"
 }
 
 pub fn rows_of(log: [Work]) -> Text { log.map(work => work.row()).join("\n") }

@@ -195,7 +195,7 @@ test "a compress with no removal is flagged however old it is, until that's logg
 
 test "the time is printed as a work list's is, even for a log with no entries" with scenarios {
   (written, printed) = each(
-    ("2026-5-5T3:00:00", "2026-05-05 03:00"),
+    ("2026-5-5T7:00:00", "2026-05-05 07:00"),
     ("2026-05-05 03:00Z", "2026-05-05 03:00+00:00"),
     ("2026-05-05 03:00:00-05:00", "2026-05-05 03:00-05:00"),
   )

@@ -47,6 +47,12 @@ fn could_be_span(pattern: Str, parsed: zone.ParsedTime) -> Bool {
   end > start and not has_seconds
 }
 
+// 3:00 may be from a 12-hour clock, but 03:00 and 7:00 are taken for the morning.
+fn could_be_afternoon(text: Str) -> Bool {
+  up_to_hour = text.cut(':').0
+  up_to_hour.bytes is [.., before, '1'..='6'] and not before.is_digit()
+}
+
 pub fn parse_time(text: Str) -> zone.ParsedTime {
   for pattern in time_patterns {
     parsed = zone.parse(pattern, text) else continue
@@ -54,6 +60,13 @@ pub fn parse_time(text: Str) -> zone.ParsedTime {
     if could_be_span(pattern, parsed) {
       fail BadRow {
         message: "time \"{text}\" could be a span: give one time, or seconds before a UTC offset",
+      }
+    }
+
+    if could_be_afternoon(text) {
+      fail BadRow {
+        message: "time \"{text}\" could be in the afternoon: "
+          + "write it on the 24-hour clock, with two digits",
       }
     }
 
