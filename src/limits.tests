@@ -78,3 +78,15 @@ test "quotes can't hide a material" {
   text = "material,kind,drying_time,note\nlime, coat, 1d,{opening}\nwax, coat, 2d,{closing}"
   expect parse(text) fails bad and bad.mistakes.map(mistake => mistake.line) == [2]
 }
+
+test "two more columns change nothing, unless they repeat one that's read" {
+  read = header.trim().split(',').list()
+  headings = read + ["note", "Note", "time", ""]
+  (first, last, row) = (each(headings), each(headings), "gel,compress,20m,1h,1d,2")
+  text = "{first},{header.trim()},{last}\nx,{row},y"
+  if read.has(first) or read.has(last) {
+    expect parse(text) fails bad and bad.mistakes[0].message.ends_with(" twice")
+  } else {
+    expect parse(text) == parse(header + row)
+  }
+}

@@ -244,3 +244,16 @@ test "no two quotes join lines, in any columns" {
     }
   }
 }
+
+test "two more columns change nothing, unless they repeat one that's read" {
+  (header, row) = ("time,action,area,material,note", "2026-05-04 09:00,rinse,A1,,sky")
+  headings: List<Str> = header.split(',').list() + ["Note", "photo", "Photo", "kind", ""]
+  (first, last, separator) = (each(headings), each(headings), each(",", ";"))
+  text = "{first},{header},{last}\nx,{row},y".replace(",", separator)
+  lab = limits.parse(limits_text)
+  if [first, last].any(heading => header.split(',').has(heading.lower_ascii())) {
+    expect parse(text, lab) fails bad and bad.mistakes[0].message.ends_with(" twice")
+  } else {
+    expect parse(text, lab) == entries_of(row)
+  }
+}
