@@ -52,6 +52,7 @@
 - A removal that lifts nothing in a region is still part of its history, but doesn't wet it.
 - Headings, actions, kinds, materials and cell names ignore case. Blank rows and other columns are
   ignored, and a row may leave off its last cells.
+- Ignored columns may have the same heading. A repeated heading of a column that's read is refused.
 - Minutes and seconds need two digits. A month or a day may have one, and so may an hour of 0, 7, 8
   or 9.
 - A UTC offset has to be whole quarter hours from -12:00 to +14:00. A time that could be a span

@@ -135,6 +135,13 @@ pub fn parse(text: Str) -> Limits {
     coats: Shelf { kind: :coat },
   }
 
-  _ = sheet.map_rows(text, required_columns, could_be_material, is_joined, row => lab.add_row(row))
+  _ = sheet.map_rows(
+    text,
+    required_columns,
+    known_columns,
+    could_be_material,
+    is_joined,
+    row => lab.add_row(row),
+  )
   lab
 }

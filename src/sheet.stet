@@ -38,11 +38,12 @@ pub fn Row.required(self, column: Str) -> Str {
   @get(column) else fail BadRow { message: "{column} is blank" }
 }
 
-fn parse_header(cells: [Text], required: [Str]) -> List<Text> {
+// Only the `known` columns are read, so any other heading may be repeated.
+fn parse_header(cells: [Text], required: [Str], known: [Str]) -> List<Text> {
   columns = cells.map(cell => cell.lower_ascii().replace(" ", "_"))
   var seen = Set<Text>()
   for column in columns {
-    if not seen.add(column) and not column.is_empty() {
+    if not seen.add(column) and known.has(column) {
       fail BadRow { message: "the header has {column} twice" }
     }
   }
@@ -175,7 +176,7 @@ fn separator_of(text: Str, required: [Str]) -> csv.Separator {
   for separator in separators {
     var reader = csv.reader(text, separator)
     headings = next_cells(edit reader, separator, own_rows: 0, _ => false) catch _ { continue }
-    _ = parse_header(headings else [], required) catch _ { continue }
+    _ = parse_header(headings else [], required, known: required) catch _ { continue }
     return separator
   }
 
@@ -188,6 +189,7 @@ fn separator_of(text: Str, required: [Str]) -> csv.Separator {
 pub fn map_rows<T: Owned>(
   text: Str,
   required: [Str],
+  known: [Str],
   could_be_row: fn([Str]) -> Bool,
   is_joined: fn(Row) -> Bool,
   parse: fn(Row) -> T fails BadRow,
@@ -198,7 +200,7 @@ pub fn map_rows<T: Owned>(
   var reader = csv.reader(text, separator), parsed = List<T>(), mistakes = List<Mistake>()
   {
     headings = next_cells(edit reader, separator, own_rows: 0, could_be_row) else []
-    columns = parse_header(headings, required)
+    columns = parse_header(headings, required, known)
     _ = parse_row(reader.line, columns, headings, is_joined)
     while next_cells(edit reader, separator, own_rows: 1, could_be_row) is some(cells) {
       invariant parsed.size + mistakes.size + unread_count(reader) == row_count(text, required)

@@ -4,7 +4,8 @@ fn describe(row: Row) -> Text {
 
 // Returns each row that was read, or else each mistake.
 fn read_names(text: Str) -> List<Text> {
-  map_rows(text, ["first_name", "age"], _ => false, _ => false, describe) catch bad {
+  columns: List<Str> = ["first_name", "age"]
+  map_rows(text, columns, columns, _ => false, _ => false, describe) catch bad {
     bad.mistakes.map(mistake => "line {mistake.line}: {mistake.message}")
   }
 }

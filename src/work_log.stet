@@ -6,6 +6,7 @@ import ./lost_breaks
 import ./sheet { BadRow, Row }
 
 const required_columns: [Str; 4] = ["time", "action", "area", "material"]
+const known_columns: [Str; 5] = ["time", "action", "area", "material", "note"]
 
 // The cells that no row leaves blank.
 const key_columns: [Str; 3] = ["time", "action", "area"]
@@ -135,24 +136,31 @@ pub fn parse(text: Str, lab: Limits) -> List<Entry> {
   claim if succeeds { is_in_order(result) }
 
   var log_has_offsets: Bool? = none
-  var entries = sheet.map_rows(text, required_columns, could_be_entry, is_joined, row => {
-    written_time = row.required("time").words().list().join(" ")
-    parsed = parse_time(written_time)
-    has_offset = parsed.offset is not none
-    if log_has_offsets is some(expected) and has_offset != expected {
-      fail BadRow { message: "either every time needs a UTC offset, or none may have one" }
-    }
+  var entries = sheet.map_rows(
+    text,
+    required_columns,
+    known_columns,
+    could_be_entry,
+    is_joined,
+    row => {
+      written_time = row.required("time").words().list().join(" ")
+      parsed = parse_time(written_time)
+      has_offset = parsed.offset is not none
+      if log_has_offsets is some(expected) and has_offset != expected {
+        fail BadRow { message: "either every time needs a UTC offset, or none may have one" }
+      }
 
-    log_has_offsets = has_offset
-    Entry {
-      line: row.line,
-      time: moment_of(parsed),
-      written_time,
-      action: parse_action(row, lab),
-      area: parse_area(row.required("area")),
-      note: row.get("note"),
-    }
-  })
+      log_has_offsets = has_offset
+      Entry {
+        line: row.line,
+        time: moment_of(parsed),
+        written_time,
+        action: parse_action(row, lab),
+        area: parse_area(row.required("area")),
+        note: row.get("note"),
+      }
+    },
+  )
 
   entries.sort_by(entry => (entry.time, entry.line))
   entries
