@@ -1,11 +1,7 @@
 # Notes
 
 ## Open questions
-- Should `--since` leave out an old region where a compress has no removal? Its ticket leaves out
-  the flags of every region that isn't recent, but SPEC.md says that such a compress is always
-  flagged (rule 4), and it may still be on the wall. So that region is reported in full, with its
-  other flags too. It makes the exit code 1, and isn't counted as left out. Logging the removal ends
-  that.
+None.
 
 ## Rules that must always hold
 1. Every treated cell belongs to exactly one region, and no untreated cell belongs to any.
@@ -50,6 +46,7 @@
 - Any rinse material rinses off any compress, and one rinse serves all that were removed before it.
 - A later step never shortens an earlier one's drying time. The report names the last to dry.
 - A removal that lifts nothing in a region is still part of its history, but doesn't wet it.
+- A removal isn't stray if it lifts a compress in even one cell, however many others it reaches.
 - Headings, actions, kinds, materials and cell names ignore case. Blank rows and other columns are
   ignored, and a row may leave off its last cells.
 - Ignored columns may have the same heading. A repeated heading of a column that's read is refused.
@@ -58,6 +55,7 @@
 - A UTC offset has to be whole quarter hours from -12:00 to +14:00. A time that could be a span
   within a day, such as `09:00-10:00`, is refused. With seconds, `09:00:00-10:00` has an offset.
   No other negative offset needs seconds, so `23:00-01:00` is a time with an offset.
+- In the limits, `m` always means minutes.
 - A limit that doesn't apply to its kind of material is refused.
 - If the limits have no `max_applications` column, a compress or coat with a whole number in an
   unknown column is refused, since that heading may be mistyped. Adding the column settles it.
@@ -73,6 +71,7 @@
 - "Later lines left out" counts the whole log's entries after TIME, even with `--at`.
 - Any line makes a region recent, even a removal that lifts nothing there. It's the line's time that
   counts, so work that's logged late, with a time before TIME, doesn't.
+- `--since` leaves out an old region whose rinse is still owed. The work list has it.
 - The counts of what's left out have no commas, as in `9999`.
 - A limit may have a fraction of a second, but a logged time can't. So the work list rounds a
   deadline down to a whole second, and a `from` time up.

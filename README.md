@@ -50,8 +50,8 @@ Region 2! (2 cells): D1:D2
   run that's alike is drawn once, under a heading such as `D-P`.
 
 It exits with 0 if nothing in the report is flagged, 1 if something is, 2 if the input can't be
-understood (it names the bad lines, and prints no report), and 3 if output was lost. A closed pipe
-ends it with 141.
+understood (it names the bad lines, and prints no report), and 3 if some of the report was lost. A
+closed pipe ends it with 141.
 
 ## Just the recent work
 

@@ -1,5 +1,8 @@
 # Reviews
 
+The owner has decided all of the cases below. Numbers 3, 10, 11 and 13 are fixed, and so is the
+refusal of repeated headings. The rest stay as they are, and so does `--since`.
+
 ## 2027-01-08, at d440877
 
 **No bug found.**
