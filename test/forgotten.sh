@@ -28,3 +28,12 @@ code=0
 "$PROGRAM" log.csv --limits "$example/limits.csv" --since '9999-12-31 23:59' > recent || code=$?
 test "$code" = 1
 { echo 'Since 9999-12-31 23:59. Flagged regions left out: 0.'; cat out; } | cmp - recent
+
+# It blocks each of the later rinses. Then come 10,000 removals, each in a cell of its own.
+awk 'BEGIN { for (i = 1; i <= 10000; i++) print "2026-01-01 09:00,remove,C" i }' >> log.csv
+code=0
+"$PROGRAM" log.csv --limits "$example/limits.csv" --now '2028-01-01 09:00' > out || code=$?
+test "$code" = 1
+test "$(grep -cx '    remove first (1 cell): A1' out)" = 4999
+test "$(grep -c '^! removal of line [0-9]* lifts nothing (1 cell): C' out)" = 10000
+grep -qx '  after the work above (10001 cells): A1, C1:C10000' out
