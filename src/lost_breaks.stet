@@ -1,6 +1,10 @@
 // Finds a row that has run on from the one before it, because a line break was lost.
 import ./sheet { Row }
 
+fn place_of(key: Str, row: Row) -> Size {
+  row.columns.find_where(heading => heading == key) else panic("the header has each key")
+}
+
 fn has_ending(text: Str, fits: fn(Str) -> Bool) -> Bool {
   for start in reverse 0..text.size {
     if text.slice(start, text.size) is some(ending) and fits(ending) { return true }
@@ -11,13 +15,9 @@ fn has_ending(text: Str, fits: fn(Str) -> Bool) -> Bool {
 
 // Looks for a second set of the `keys`, which every row has, ordered and spaced as in the header.
 // The first of them may be stuck to the end of other text. `fits` says whether some text could be
-// the cell of a key. The `strict` columns aren't searched, since what strays there is refused.
+// the cell of a key. The `strict` columns aren't searched, since what lands there is refused.
 pub fn holds_second_row(row: Row, keys: [Str], strict: [Str], fits: fn(Str, Str) -> Bool) -> Bool {
-  places = keys
-    .map(
-      key => row.columns.find_where(heading => heading == key) else panic("the header has each key")
-    )
-    .sorted()
+  places = keys.map(key => place_of(key, row)).sorted()
   (first, last) = (places[0], places[places.size - 1])
 
   for start in 0..min(row.cells.size, row.columns.size) - (last - first) {
