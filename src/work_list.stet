@@ -142,18 +142,6 @@ proof fn rinse_meets_removal(chore: Chore, cell: Cell, wall: [Dossier], coats: [
   claim is_needed_at(cell, :remove_first(chore), wall, coats, now)
     == (is_needed_at(cell, :rinse(chore), wall, coats, now)
       and any other: Chore { is_needed_at(cell, :remove(other), wall, coats, now) })
-
-  prove every dossier in wall {
-    every other: Chore {
-      owed.is_need(:remove(other), dossier, coats, now) == owed.is_removal(other, dossier)
-    }
-  }
-
-  prove every dossier in wall {
-    owed.is_need(:remove_first(chore), dossier, coats, now)
-      == (owed.is_need(:rinse(chore), dossier, coats, now)
-        and any other: Chore { owed.is_need(:remove(other), dossier, coats, now) })
-  }
 }
 
 // Lists what these entries leave to be done in one area, or else on the whole wall.
