@@ -1,34 +1,29 @@
 # Notes
 
-## Open questions
-None.
-
 ## Rules that must always hold
-1. Every treated cell belongs to exactly one region, and no untreated cell belongs to any.
-2. A region's history is exactly what was logged over each of its cells, in order of time.
-3. A removal ends contact only where it reaches.
-4. A compress that no removal lifts in a cell is always flagged there, and is never given a
-   duration there. That holds with `--since` too, however old it is. In the work list, its item
-   under Remove is its flag.
-5. Whatever breaks the lab's limits is flagged in the report: a long contact, a missed rinse, too
-   many applications or too little drying. Work that keeps to them isn't. With `--since`, a flagged
-   region is either reported in full or counted as left out.
+1. Every treated cell belongs to exactly one region, and no untreated cell belongs to any. A
+   region's history is exactly what was logged over each of its cells, in order of time.
+2. In each cell, a compress ends at the first later removal that reaches it and names its material
+   or none, unless that removal also ends another that was laid over it there after its time had run
+   out. Nothing else ends it.
+3. A compress that no removal lifts in a cell is always flagged there, and is never given a duration
+   there. That holds with `--since` too, however old it is. In the work list, its item under Remove
+   is its flag.
+4. Whatever breaks the lab's limits is flagged in the report: a long contact, a missed rinse, too
+   many applications or too little drying. Work that keeps to them isn't.
+5. With `--since`, a region whose history has a line at TIME or later has the same number, history
+   and flags as in the full report. Any other flagged region is either reported in full or counted
+   as left out.
 6. No line is dropped or guessed at. If one can't be understood, there's no report. A line that's
    read as part of the row above always gets a warning, and a row that's joined on to another by a
    lost line break is never dropped unnoticed.
-7. No removal ends both a compress and another that was laid over it, in that cell, after its time
-   had run out.
-8. Where no compress goes on over an overdue one, each ends at the first later removal that reaches
-   it and names its material or none.
-9. The work list has every compress that's still on, and every rinse that's still owed, at exactly
-   its cells, with its deadline.
-10. In each coat's section, every treated cell that's asked about is in exactly one item.
-11. If the next work on a cell is a coat that the list allows, at its time or later, the report
-    gains no flag there. One that goes on before its `from` time is flagged "too soon".
-12. With `--since`, a region whose history has a line at TIME or later has the same number, history
-    and flags as in the full report.
-13. The work list never allows a coat on a cell that a stray removal has reached by TIME.
-14. A Rinse item's `remove first` line has exactly those of its cells that are also under Remove.
+7. The work list has every compress that's still on, and every rinse that's still owed, at exactly
+   its cells, with its deadline. A rinse's `remove first` line has exactly those of its cells that
+   are also under Remove.
+8. In each coat's section, every treated cell that's asked about is in exactly one item, which never
+   allows the coat if a stray removal has reached that cell by TIME.
+9. If the next work on a cell is a coat that the list allows, at its time or later, the report gains
+   no flag there. One that goes on before its `from` time is flagged "too soon".
 
 ## Other rules
 - Cells have the same history if the same lines of the log cover them. So a region may be in several
