@@ -268,6 +268,49 @@ test "a mistyped line doesn't vanish into a note without a word" with scenarios 
   })
 }
 
+test "a note of several lines is shown on one, and later rows keep their numbers" with scenarios {
+  rows = """
+    2026-05-04 09:00,rinse,A1,,"sky
+    and halo"
+    2026-05-05 09:00,coat,A1,lime,
+    """
+  stdout = """
+    A1 is reached by 1 region.
+
+    Region 1 (1 cell): A1
+      line 2  2026-05-04 09:00  rinse with water [sky and halo]
+      line 4  2026-05-05 09:00  coat with lime
+
+    """
+  with_log(rows, () => {
+    expect run_command("{command} --at A1")
+      == CommandResult { stdout, stderr: warning_of_joined("log.csv", "line 2") }
+  })
+}
+
+test "ditto marks are refused at the line of the first" with scenarios {
+  rows = """
+    2026-05-04 09:00,rinse,A1,,sky
+    2026-05-04 09:05,rinse,B1,,"
+    2026-05-04 09:10,apply,C1,salt,"
+    """
+  stderr = "patches: log.csv:3: a quoted cell runs on into what looks like another row\n"
+  with_log(rows, () => {
+    expect run_command(command) == CommandResult { exit_code: 2, stderr }
+  })
+}
+
+test "a lost line break in the limits is refused at its line" with scenarios {
+  stderr = "patches: limits.csv:2: it seems to hold another row, so a line break may be missing\n"
+  with_log("2026-05-04 09:00,coat,A1,lime", () => {
+    write_file(
+      "limits.csv",
+      "material,kind,drying_time,note,maker,batch\nlime,coat,1d,newwax,coat,2d\n",
+    )
+    expect run_command(command) == CommandResult { exit_code: 2, stderr }
+  })
+}
+
 table LineEnd | typed: Str {
   lf          | "\n"
   crlf        | "\r\n"
