@@ -1,7 +1,7 @@
 // The lab's own limits for each material that it uses.
 import time
 import unicode
-import ./lost_breaks
+import ./hidden_rows
 import ./sheet { BadRow, Row }
 
 const required_columns: [Str; 3] = ["material", "kind", "drying_time"]
@@ -124,8 +124,8 @@ fn could_be_material(cells: [Str]) -> Bool {
   cells.any(cell => could_be("kind", cell)) and cells.any(cell => could_be("drying_time", cell))
 }
 
-fn is_joined(row: Row) -> Bool {
-  lost_breaks.holds_second_row(row, required_columns, known_columns, could_be)
+fn has_lost_break(row: Row) -> Bool {
+  hidden_rows.holds_second_row(row, required_columns, known_columns, could_be)
 }
 
 pub fn parse(text: Str) -> Limits {
@@ -140,7 +140,7 @@ pub fn parse(text: Str) -> Limits {
     required_columns,
     known_columns,
     could_be_material,
-    is_joined,
+    has_lost_break,
     row => lab.add_row(row),
   )
   lab

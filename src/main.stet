@@ -6,6 +6,7 @@ import cli
 import io
 import printf
 import ./grid { Area, Cell }
+import ./hidden_rows
 import ./limits { Coat }
 import ./listing { Page }
 import ./recent
@@ -59,8 +60,8 @@ fn complain(message: Str) {
   io.print_error("patches: {printf.replace_control_chars(message)}")
 }
 
-fn warn_of_joined_rows(file: cli.File, text: Str) {
-  lines = sheet.joined_rows(text)
+fn warn_of_multiline_rows(file: cli.File, text: Str) {
+  lines = hidden_rows.multiline_rows(text)
   if lines.is_empty() { return }
   noun = if lines.size == 1 { "line" } else { "lines" }
   where_from = "{noun} {lines.map(line => "{line}").join(", ")}"
@@ -75,7 +76,7 @@ fn load<T: Owned>(file: cli.File, parse: fn(Str) -> T fails BadSheet) -> T {
     }
   }
 
-  warn_of_joined_rows(file, text)
+  warn_of_multiline_rows(file, text)
   parsed
 }
 

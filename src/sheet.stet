@@ -2,6 +2,7 @@
 // that they can mend all of their mistakes at once.
 import csv
 import unicode
+import ./hidden_rows
 
 const separators: [csv.Separator; 4] = [',', ';', '\t', '|']
 
@@ -56,66 +57,17 @@ fn parse_header(cells: [Text], required: [Str], known: [Str]) -> List<Text> {
   columns
 }
 
-fn parse_row(line: Int, columns: [Text], cells: [Text], is_joined: fn(Row) -> Bool) -> Row {
+fn parse_row(line: Int, columns: [Text], cells: [Text], has_lost_break: fn(Row) -> Bool) -> Row {
   if cells.find_last_where(cell => not cell.is_empty()) is some(last) and last >= columns.size {
     fail BadRow { message: "it has more cells than the header" }
   }
 
   row = Row { line, columns, cells }
-  if is_joined(row) {
+  if has_lost_break(row) {
     fail BadRow { message: "it seems to hold another row, so a line break may be missing" }
   }
 
   row
-}
-
-// In prose a separator is followed by a space, and a decimal comma by a digit.
-fn looks_like_row(line: Str, separator: csv.Separator) -> Bool {
-  parts = line.split(separator).list()
-  parts[1..].count(part => part.is_empty() or part[0].is_letter()) >= 2
-}
-
-// Two ditto marks are valid CSV for one long cell. Each stands alone, between separators.
-fn is_between_dittos(cell: Str, separator: csv.Separator) -> Bool {
-  after_opening = cell.cut('\n').0.cut(separator).0
-  before_closing = cell.split('\n').last()?.split(separator).last() else ""
-  after_opening.is_blank() and before_closing.is_blank()
-}
-
-fn swallows_row(cell: Str, separator: csv.Separator) -> Bool {
-  (_, some(later_lines)) = cell.cut('\n') else return false
-  is_between_dittos(cell, separator)
-    or later_lines.lines().any(line => looks_like_row(line, separator))
-}
-
-// Stray quotes join lines into one record, which would silently hide all but one of their rows. So
-// this also reads each line as if it had no quotes, and counts the rows that it then finds.
-fn hides_row(
-  record: [Text],
-  separator: csv.Separator,
-  own_rows: Int,
-  could_be_row: fn([Str]) -> Bool,
-) -> Bool {
-  if not record.any(cell => cell.has('\n')) { return false }
-  rows_found = record.join("{Char(separator)}")
-    .lines()
-    .count(line => could_be_row(line.split(separator).map(cell => unicode.trim(cell))))
-  rows_found > own_rows or record.any(cell => swallows_row(cell, separator))
-}
-
-// Returns the first line of each row that has several, in text that's valid CSV. `hides_row` can't
-// tell a badly mistyped row from prose, so a person has to look at these.
-pub fn joined_rows(text: Str) -> List<Int> {
-  var joined = List<Int>(), line = 1, row_line = 1, is_quoted = false
-  for byte in text.bytes {
-    if byte == '"' { is_quoted = not is_quoted }
-    if byte == '\n' { line += 1 }
-    if byte is not '\n' | '\r' { continue }
-    if is_quoted { joined.push(row_line) } else { row_line = line }
-  }
-
-  joined.dedup()
-  joined
 }
 
 spec fn is_filled(record: [List<u8>]) -> Bool {
@@ -158,7 +110,7 @@ fn next_cells(
   while reader.next() {
     invariant not reader.is_exact() and unread_count(reader) == unread_count(old reader)
 
-    if hides_row(reader.row, separator, own_rows, could_be_row) {
+    if hidden_rows.hides_row(reader.row, separator, own_rows, could_be_row) {
       fail BadRow { message: "a quoted cell runs on into what looks like another row" }
     }
 
@@ -184,14 +136,14 @@ fn separator_of(text: Str, required: [Str]) -> csv.Separator {
 }
 
 // Parses each row below the header, and then fails if anything was wrong. `could_be_row` says
-// whether some cells, in whatever columns, seem to have been meant as a row. `is_joined` says
+// whether some cells, in whatever columns, seem to have been meant as a row. `has_lost_break` says
 // whether a row, or the header, has another stuck on to it.
 pub fn map_rows<T: Owned>(
   text: Str,
   required: [Str],
   known: [Str],
   could_be_row: fn([Str]) -> Bool,
-  is_joined: fn(Row) -> Bool,
+  has_lost_break: fn(Row) -> Bool,
   parse: fn(Row) -> T fails BadRow,
 ) -> List<T> fails BadSheet {
   claim if succeeds { result.size == row_count(text, required) }
@@ -201,11 +153,11 @@ pub fn map_rows<T: Owned>(
   {
     headings = next_cells(edit reader, separator, own_rows: 0, could_be_row) else []
     columns = parse_header(headings, required, known)
-    _ = parse_row(reader.line, columns, headings, is_joined)
+    _ = parse_row(reader.line, columns, headings, has_lost_break)
     while next_cells(edit reader, separator, own_rows: 1, could_be_row) is some(cells) {
       invariant parsed.size + mistakes.size + unread_count(reader) == row_count(text, required)
 
-      parsed.push(parse(parse_row(reader.line, columns, cells, is_joined))) catch bad {
+      parsed.push(parse(parse_row(reader.line, columns, cells, has_lost_break))) catch bad {
         mistakes.push(Mistake { line: reader.line, message: bad.message })
       }
     }

@@ -2,7 +2,7 @@
 import zone
 import ./grid { Area }
 import ./limits { Coat, Compress, Limits, Rinse }
-import ./lost_breaks
+import ./hidden_rows
 import ./sheet { BadRow, Row }
 
 const required_columns: [Str; 4] = ["time", "action", "area", "material"]
@@ -116,8 +116,8 @@ fn could_be_entry(cells: [Str]) -> Bool {
   key_columns.count(key => cells.any(cell => could_be(key, cell))) >= 2
 }
 
-fn is_joined(row: Row) -> Bool {
-  lost_breaks.holds_second_row(row, key_columns, required_columns, could_be)
+fn has_lost_break(row: Row) -> Bool {
+  hidden_rows.holds_second_row(row, key_columns, required_columns, could_be)
 }
 
 // The entries are in order of time, and those with the same time are in the order of their lines.
@@ -141,7 +141,7 @@ pub fn parse(text: Str, lab: Limits) -> List<Entry> {
     required_columns,
     known_columns,
     could_be_entry,
-    is_joined,
+    has_lost_break,
     row => {
       written_time = row.required("time").words().list().join(" ")
       parsed = parse_time(written_time)
