@@ -2,10 +2,10 @@
 // and stray quotes swallow whole lines into a cell.
 import csv
 import unicode
-import ./sheet { Row }
+import ./forms { Column, Form, Header }
 
-fn place_of(key: Str, row: Row) -> Size {
-  row.columns.find_where(heading => heading == key) else panic("the header has each key")
+fn could_fill(column: Column, text: Str) -> Bool {
+  if column.content is :telltale(has_shape) { has_shape(text) } else { not text.is_empty() }
 }
 
 fn has_ending(text: Str, fits: fn(Str) -> Bool) -> Bool {
@@ -16,25 +16,27 @@ fn has_ending(text: Str, fits: fn(Str) -> Bool) -> Bool {
   false
 }
 
-// Looks for a second set of the `keys`, which every row has, ordered and spaced as in the header.
-// The first of them may be stuck to the end of other text. `fits` says whether some text could be
-// the cell of a key. The `strict` columns aren't searched, since what lands there is refused.
-pub fn holds_second_row(row: Row, keys: [Str], strict: [Str], fits: fn(Str, Str) -> Bool) -> Bool {
-  places = keys.map(key => place_of(key, row)).sorted()
-  (first, last) = (places[0], places[places.size - 1])
+// A column isn't searched if what lands there would be refused anyway. A name can be anything, so
+// it's only searched for a row that starts in the last of the row's own keys, or after that.
+fn is_searched(column: Column?, starts_after_keys: Bool) -> Bool {
+  match column?.content else :remarks {
+    :telltale(_) | :amount => false
+    :name => starts_after_keys
+    :remarks => true
+  }
+}
 
-  for start in 0..min(row.cells.size, row.columns.size) - (last - first) {
+// Looks for a second set of keys, ordered and spaced as in the header. The first of them may be
+// stuck to the end of other text.
+pub fn has_lost_break(cells: [Text], header: Header) -> Bool {
+  keys = header.keys
+  ((first, first_key), (last, _)) = (keys[0], keys[keys.size - 1])
+
+  for start in 0..min(cells.size, header.columns.size) - (last - first) {
     shift = start - first
-
-    // A material's name can be anything, so it's searched where a joined row could reach it.
-    is_free = places.all(at => {
-      column = row.columns[at + shift]
-      not strict.has(column) or (column == "material" and start >= last)
-    })
-
-    if is_free
-        and places[1..].all(at => fits(row.columns[at], row.cells[at + shift]))
-        and has_ending(row.cells[start], ending => fits(row.columns[first], ending)) {
+    if keys.all(((at, _)) => is_searched(header.columns[at + shift], start >= last))
+        and keys[1..].all(((at, key)) => could_fill(key, cells[at + shift]))
+        and has_ending(cells[start], ending => could_fill(first_key, ending)) {
       return true
     }
   }
@@ -55,38 +57,43 @@ fn is_between_dittos(cell: Str, separator: csv.Separator) -> Bool {
   after_opening.is_blank() and before_closing.is_blank()
 }
 
-fn swallows_row(cell: Str, separator: csv.Separator) -> Bool {
+// Says whether a quoted cell seems to hold a row, going by its punctuation alone.
+pub fn swallows_row(cell: Str, separator: csv.Separator) -> Bool {
   (_, some(later_lines)) = cell.cut('\n') else return false
   is_between_dittos(cell, separator)
     or later_lines.lines().any(line => looks_like_row(line, separator))
 }
 
+// Two telltale cells are enough, in whatever columns, since the rest of the row may be mistyped.
+fn could_be_row(cells: [Str], form: Form) -> Bool {
+  telltale_count = form.columns.count(column => {
+    column.content is :telltale(has_shape) and cells.any(cell => has_shape(cell))
+  })
+
+  telltale_count >= 2
+}
+
 // Stray quotes join lines into one record, which would silently hide all but one of their rows. So
-// this also reads each line as if it had no quotes, and counts the rows that it then finds.
-pub fn hides_row(
-  record: [Text],
-  separator: csv.Separator,
-  own_rows: Int,
-  could_be_row: fn([Str]) -> Bool,
-) -> Bool {
+// this reads each line as if it had no quotes, and says whether that finds more than its own rows.
+pub fn has_extra_rows(record: [Text], own_rows: Int, separator: csv.Separator, form: Form) -> Bool {
   if not record.any(cell => cell.has('\n')) { return false }
   rows_found = record.join("{Char(separator)}")
     .lines()
-    .count(line => could_be_row(line.split(separator).map(cell => unicode.trim(cell))))
-  rows_found > own_rows or record.any(cell => swallows_row(cell, separator))
+    .count(line => could_be_row(line.split(separator).map(cell => unicode.trim(cell)), form))
+  rows_found > own_rows
 }
 
-// Returns the first line of each row that has several, in text that's valid CSV. `hides_row` can't
-// tell a badly mistyped row from prose, so a person has to look at these.
+// Returns the first line of each row that has several, in text that's valid CSV. The searches above
+// can't tell a badly mistyped row from prose, so a person has to look at these.
 pub fn multiline_rows(text: Str) -> List<Int> {
-  var joined = List<Int>(), line = 1, row_line = 1, is_quoted = false
+  var starts = List<Int>(), line = 1, row_line = 1, is_quoted = false
   for byte in text.bytes {
     if byte == '"' { is_quoted = not is_quoted }
     if byte == '\n' { line += 1 }
     if byte is not '\n' | '\r' { continue }
-    if is_quoted { joined.push(row_line) } else { row_line = line }
+    if is_quoted { starts.push(row_line) } else { row_line = line }
   }
 
-  joined.dedup()
-  joined
+  starts.dedup()
+  starts
 }

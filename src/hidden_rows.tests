@@ -106,10 +106,10 @@ type Few = Int where 0 <= it <= 4
 type Many = Int where 0 <= it <= 12
 
 // How a file is laid out. Its columns of remarks are among the others, or come after them all.
-data Form { seed: u64, among: Few, after: Many, quotes_all: Bool }
+data Layout { seed: u64, among: Few, after: Many, quotes_all: Bool }
 
 // Returns the header's line and the rows'. A row may leave off any cells that needn't be there.
-fn Form.lines<n>(self, headings: [Str; n], rows: [[Str; n]]) -> List<Text> {
+fn Layout.lines<n>(self, headings: [Str; n], rows: [[Str; n]]) -> List<Text> {
   var rng = random.new(@seed), order = List.filled_by(n + @among, at => at)
   rng.shuffle(edit order)
   order += List.filled_by(@after, at => order.size + at)
@@ -141,11 +141,12 @@ fn with_a_break_lost(lines: [Text]) -> List<Text> {
 }
 
 test "in any layout, whole files are read, and one that lacks a line break is refused" (
-  form: Form,
+  layout: Layout,
 ) {
-  shelf = form.lines(["material", "kind", "drying_time", "max_contact", "rinse_within"], materials)
+  shelf =
+    layout.lines(["material", "kind", "drying_time", "max_contact", "rinse_within"], materials)
   lab = limits.parse(shelf.join("\n"))
-  log = form.lines(["time", "action", "area", "material"], work)
+  log = layout.lines(["time", "action", "area", "material"], work)
   expect work_log.parse(log.join("\n"), lab).size == work.size
 
   for text in with_a_break_lost(log) { expect work_log.parse(text, lab) fails BadSheet { .. } }

@@ -1,14 +1,19 @@
 // The lab's own limits for each material that it uses.
 import time
 import unicode
-import ./hidden_rows
+import ./forms { Column, Form }
 import ./sheet { BadRow, Row }
 
-const required_columns: [Str; 3] = ["material", "kind", "drying_time"]
-
-const known_columns: [Str; 6] = [
-  "material", "kind", "max_contact", "rinse_within", "drying_time", "max_applications",
-]
+const form = Form {
+  columns: [
+    Column { heading: "material", presence: :key, content: :name },
+    Column { heading: "kind", presence: :key, content: :telltale(is_kind) },
+    Column { heading: "max_contact", presence: :optional, content: :amount },
+    Column { heading: "rinse_within", presence: :optional, content: :amount },
+    Column { heading: "drying_time", presence: :key, content: :telltale(is_duration) },
+    Column { heading: "max_applications", presence: :optional, content: :amount },
+  ],
+}
 
 pub data Compress {
   name: Text,
@@ -68,7 +73,7 @@ fn rinse_within(row: Row) -> Duration? {
 // Since this limit has a default, a mistyped heading would otherwise replace it without a word.
 fn max_applications(row: Row) -> Int {
   if not row.has_column("max_applications") {
-    for cell in row.cells_outside(known_columns) {
+    for cell in row.ignored_cells() {
       if cell.to_int() is none { continue }
       fail BadRow { message: "\"{cell}\" may be meant as max_applications, which the header lacks" }
     }
@@ -112,21 +117,9 @@ fn Limits.add_row(edit self, row: Row) {
   }
 }
 
-fn could_be(key: Str, cell: Str) -> Bool {
-  match key {
-    "kind" => Kind.from_name(cell.lower_ascii()) is not none
-    "drying_time" => time.parse_duration(cell) is not none
-    else => not cell.is_empty()
-  }
-}
+fn is_kind(cell: Str) -> Bool { Kind.from_name(cell.lower_ascii()) is not none }
 
-fn could_be_material(cells: [Str]) -> Bool {
-  cells.any(cell => could_be("kind", cell)) and cells.any(cell => could_be("drying_time", cell))
-}
-
-fn has_lost_break(row: Row) -> Bool {
-  hidden_rows.holds_second_row(row, required_columns, known_columns, could_be)
-}
+fn is_duration(cell: Str) -> Bool { time.parse_duration(cell) is not none }
 
 pub fn parse(text: Str) -> Limits {
   var lab = Limits {
@@ -135,13 +128,6 @@ pub fn parse(text: Str) -> Limits {
     coats: Shelf { kind: :coat },
   }
 
-  _ = sheet.map_rows(
-    text,
-    required_columns,
-    known_columns,
-    could_be_material,
-    has_lost_break,
-    row => lab.add_row(row),
-  )
+  _ = sheet.map_rows(text, form, row => lab.add_row(row))
   lab
 }

@@ -2,6 +2,7 @@
 // that they can mend all of their mistakes at once.
 import csv
 import unicode
+import ./forms { Form, Header }
 import ./hidden_rows
 
 const separators: [csv.Separator; 4] = [',', ';', '\t', '|']
@@ -14,60 +15,67 @@ pub data BadSheet { mistakes: List<Mistake> }
 // The failure for one row.
 pub data BadRow { message: Text }
 
-pub type Row { pub readonly line: Int, pub readonly columns: [Text], pub readonly cells: [Text] }
+const swallowed_row = BadRow { message: "a quoted cell runs on into what looks like another row" }
+
+pub type Row { pub readonly line: Int, header: read Header, cells: [Text] }
 
 // Returns none if the cell is blank, or the row stops before it, or there's no such column.
 pub fn Row.get(self, column: Str) -> Str? {
-  at = try @columns.find_where(heading => heading == column)
+  at = try @header.headings.find_where(heading => heading == column)
   cell = try @cells.get(at)
   if cell.is_empty() { none } else { cell }
 }
 
-pub fn Row.has_column(self, column: Str) -> Bool { @columns.any(heading => heading == column) }
+pub fn Row.has_column(self, column: Str) -> Bool {
+  @header.headings.any(heading => heading == column)
+}
 
-// Returns the cells that aren't under any of these headings.
-pub fn Row.cells_outside(self, known: [Str]) -> List<Str> {
-  var others = List<Str>()
-  for at, column in @columns {
-    if not known.has(column) and @cells.get(at) is some(cell) { others.push(cell) }
+pub fn Row.ignored_cells(self) -> List<Str> {
+  var ignored = List<Str>()
+  for at, column in @header.columns {
+    if column is none and @cells.get(at) is some(cell) { ignored.push(cell) }
   }
 
-  others
+  ignored
 }
 
 pub fn Row.required(self, column: Str) -> Str {
   @get(column) else fail BadRow { message: "{column} is blank" }
 }
 
-// Only the `known` columns are read, so any other heading may be repeated.
-fn parse_header(cells: [Text], required: [Str], known: [Str]) -> List<Text> {
-  columns = cells.map(cell => cell.lower_ascii().replace(" ", "_"))
+fn headings_of(cells: [Text]) -> List<Text> {
+  cells.map(cell => cell.lower_ascii().replace(" ", "_"))
+}
+
+fn parse_header(cells: [Text], form: Form) -> Header {
+  header = form.header(headings_of(cells))
   var seen = Set<Text>()
-  for column in columns {
-    if not seen.add(column) and known.has(column) {
-      fail BadRow { message: "the header has {column} twice" }
+  for at, heading in header.headings {
+    is_read = header.columns[at] is not none
+    if is_read and not seen.add(heading) {
+      fail BadRow { message: "the header has {heading} twice" }
     }
   }
 
-  missing = required.filter(column => not seen.has(column))
+  missing = form.required_headings().filter(heading => not seen.has(heading))
   if not missing.is_empty() {
     fail BadRow { message: "the header lacks {missing.join(", ")}" }
   }
 
-  columns
+  header
 }
 
-fn parse_row(line: Int, columns: [Text], cells: [Text], has_lost_break: fn(Row) -> Bool) -> Row {
-  if cells.find_last_where(cell => not cell.is_empty()) is some(last) and last >= columns.size {
+fn parse_row(line: Int, header: Header, cells: [Text]) -> Row {
+  if cells.find_last_where(cell => not cell.is_empty()) is some(last)
+      and last >= header.headings.size {
     fail BadRow { message: "it has more cells than the header" }
   }
 
-  row = Row { line, columns, cells }
-  if has_lost_break(row) {
+  if hidden_rows.has_lost_break(cells, header) {
     fail BadRow { message: "it seems to hold another row, so a line break may be missing" }
   }
 
-  row
+  Row { line, header, cells }
 }
 
 spec fn is_filled(record: [List<u8>]) -> Bool {
@@ -87,18 +95,13 @@ spec fn unread_count(reader: csv.Reader) -> Int {
 }
 
 // How many rows a file has below its header, by the rules of CSV, apart from blank ones.
-pub spec fn row_count(text: Str, required: [Str]) -> Int {
-  records = csv.table_of(csv.without_bom(text, true), separator_of(text, required))
+pub spec fn row_count(text: Str, form: Form) -> Int {
+  records = csv.table_of(csv.without_bom(text, true), separator_of(text, form))
   max(filled_count(records) - 1, 0)
 }
 
-// Returns the trimmed cells of the next record that isn't blank. A header has no rows of its own.
-fn next_cells(
-  edit reader: csv.Reader,
-  separator: csv.Separator,
-  own_rows: Int,
-  could_be_row: fn([Str]) -> Bool,
-) -> List<Text>? {
+// Returns the trimmed cells of the next record that isn't blank.
+fn next_cells(edit reader: csv.Reader, separator: csv.Separator) -> List<Text>? {
   proved require not reader.is_exact()
   claim not reader.is_exact()
   claim if succeeds {
@@ -110,10 +113,7 @@ fn next_cells(
   while reader.next() {
     invariant not reader.is_exact() and unread_count(reader) == unread_count(old reader)
 
-    if hidden_rows.hides_row(reader.row, separator, own_rows, could_be_row) {
-      fail BadRow { message: "a quoted cell runs on into what looks like another row" }
-    }
-
+    if reader.row.any(cell => hidden_rows.swallows_row(cell, separator)) { fail swallowed_row }
     if reader.row.any(cell => not cell.is_blank()) {
       return reader.row.map(cell => copy unicode.trim(cell))
     }
@@ -124,40 +124,36 @@ fn next_cells(
 
 // The header decides, since notes may be full of other separators. If none makes a valid header,
 // the guess only serves to say what's wrong with it.
-fn separator_of(text: Str, required: [Str]) -> csv.Separator {
+fn separator_of(text: Str, form: Form) -> csv.Separator {
   for separator in separators {
     var reader = csv.reader(text, separator)
-    headings = next_cells(edit reader, separator, own_rows: 0, _ => false) catch _ { continue }
-    _ = parse_header(headings else [], required, known: required) catch _ { continue }
-    return separator
+    cells = next_cells(edit reader, separator) catch _ { continue }
+    headings = headings_of(cells else [])
+    if form.required_headings().all(wanted => headings.count(heading => heading == wanted) == 1) {
+      return separator
+    }
   }
 
   csv.guess_separator(text)
 }
 
-// Parses each row below the header, and then fails if anything was wrong. `could_be_row` says
-// whether some cells, in whatever columns, seem to have been meant as a row. `has_lost_break` says
-// whether a row, or the header, has another stuck on to it.
-pub fn map_rows<T: Owned>(
-  text: Str,
-  required: [Str],
-  known: [Str],
-  could_be_row: fn([Str]) -> Bool,
-  has_lost_break: fn(Row) -> Bool,
-  parse: fn(Row) -> T fails BadRow,
-) -> List<T> fails BadSheet {
-  claim if succeeds { result.size == row_count(text, required) }
+// Parses each row below the header, and then fails if anything was wrong.
+pub fn map_rows<T: Owned>(text: Str, form: Form, parse: fn(Row) -> T fails BadRow) -> List<T>
+    fails BadSheet {
+  claim if succeeds { result.size == row_count(text, form) }
 
-  separator = separator_of(text, required)
+  separator = separator_of(text, form)
   var reader = csv.reader(text, separator), parsed = List<T>(), mistakes = List<Mistake>()
   {
-    headings = next_cells(edit reader, separator, own_rows: 0, could_be_row) else []
-    columns = parse_header(headings, required, known)
-    _ = parse_row(reader.line, columns, headings, has_lost_break)
-    while next_cells(edit reader, separator, own_rows: 1, could_be_row) is some(cells) {
-      invariant parsed.size + mistakes.size + unread_count(reader) == row_count(text, required)
+    headings = next_cells(edit reader, separator) else []
+    if hidden_rows.has_extra_rows(reader.row, own_rows: 0, separator, form) { fail swallowed_row }
+    header = parse_header(headings, form)
+    _ = parse_row(reader.line, header, headings)  // The first row may have run on from the header.
+    while next_cells(edit reader, separator) is some(cells) {
+      invariant parsed.size + mistakes.size + unread_count(reader) == row_count(text, form)
 
-      parsed.push(parse(parse_row(reader.line, columns, cells, has_lost_break))) catch bad {
+      if hidden_rows.has_extra_rows(reader.row, own_rows: 1, separator, form) { fail swallowed_row }
+      parsed.push(parse(parse_row(reader.line, header, cells))) catch bad {
         mistakes.push(Mistake { line: reader.line, message: bad.message })
       }
     }

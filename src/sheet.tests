@@ -1,11 +1,21 @@
+import ./forms { Column }
+
+fn is_first_name(cell: Str) -> Bool { cell is "Ada" | "Bo" | "Cy" }
+
+const names_form = Form {
+  columns: [
+    Column { heading: "first_name", presence: :key, content: :telltale(is_first_name) },
+    Column { heading: "age", presence: :required, content: :amount },
+  ],
+}
+
 fn describe(row: Row) -> Text {
   "{row.line} {row.required("first_name")} {row.get("age") else "-"}"
 }
 
 // Returns each row that was read, or else each mistake.
 fn read_names(text: Str) -> List<Text> {
-  columns: List<Str> = ["first_name", "age"]
-  map_rows(text, columns, columns, _ => false, _ => false, describe) catch bad {
+  map_rows(text, names_form, describe) catch bad {
     bad.mistakes.map(mistake => "line {mistake.line}: {mistake.message}")
   }
 }

@@ -1,15 +1,19 @@
 // The conservators' log of what they did, where and when.
 import zone
+import ./forms { Column, Form }
 import ./grid { Area }
 import ./limits { Coat, Compress, Limits, Rinse }
-import ./hidden_rows
 import ./sheet { BadRow, Row }
 
-const required_columns: [Str; 4] = ["time", "action", "area", "material"]
-const known_columns: [Str; 5] = ["time", "action", "area", "material", "note"]
-
-// The cells that no row leaves blank.
-const key_columns: [Str; 3] = ["time", "action", "area"]
+const form = Form {
+  columns: [
+    Column { heading: "time", presence: :key, content: :telltale(looks_like_time) },
+    Column { heading: "action", presence: :key, content: :telltale(is_action) },
+    Column { heading: "area", presence: :key, content: :telltale(is_area) },
+    Column { heading: "material", presence: :required, content: :name },
+    Column { heading: "note", presence: :optional, content: :remarks },
+  ],
+}
 
 const time_patterns: [Str; 8] = [
   "%F %H:%M", "%F %T", "%FT%H:%M", "%FT%T", "%F %H:%M %z", "%F %T %z", "%FT%H:%M %z", "%FT%T %z",
@@ -103,22 +107,13 @@ fn parse_action(row: Row, lab: Limits) -> Action {
 }
 
 // A time counts here even if it would be refused, since its row was still meant as one.
-fn could_be(key: Str, cell: Str) -> Bool {
-  match key {
-    "time" => time_patterns.any(pattern => zone.parse(pattern, cell) is not none)
-    "action" => cell.lower_ascii() is "apply" | "remove" | "rinse" | "coat"
-    else => Area.parse(cell) is not none
-  }
+fn looks_like_time(cell: Str) -> Bool {
+  time_patterns.any(pattern => zone.parse(pattern, cell) is not none)
 }
 
-// Two of a time, an action and an area are enough, since the third may be mistyped.
-fn could_be_entry(cells: [Str]) -> Bool {
-  key_columns.count(key => cells.any(cell => could_be(key, cell))) >= 2
-}
+fn is_action(cell: Str) -> Bool { cell.lower_ascii() is "apply" | "remove" | "rinse" | "coat" }
 
-fn has_lost_break(row: Row) -> Bool {
-  hidden_rows.holds_second_row(row, key_columns, required_columns, could_be)
-}
+fn is_area(cell: Str) -> Bool { Area.parse(cell) is not none }
 
 // The entries are in order of time, and those with the same time are in the order of their lines.
 pub spec fn is_in_order(entries: [Entry]) -> Bool {
@@ -132,35 +127,28 @@ pub spec fn is_in_order(entries: [Entry]) -> Bool {
 
 pub fn parse(text: Str, lab: Limits) -> List<Entry> {
   // No row is dropped: there's an entry for each, or else the log is refused.
-  claim if succeeds { result.size == sheet.row_count(text, required_columns) }
+  claim if succeeds { result.size == sheet.row_count(text, form) }
   claim if succeeds { is_in_order(result) }
 
   var log_has_offsets: Bool? = none
-  var entries = sheet.map_rows(
-    text,
-    required_columns,
-    known_columns,
-    could_be_entry,
-    has_lost_break,
-    row => {
-      written_time = row.required("time").words().list().join(" ")
-      parsed = parse_time(written_time)
-      has_offset = parsed.offset is not none
-      if log_has_offsets is some(expected) and has_offset != expected {
-        fail BadRow { message: "either every time needs a UTC offset, or none may have one" }
-      }
+  var entries = sheet.map_rows(text, form, row => {
+    written_time = row.required("time").words().list().join(" ")
+    parsed = parse_time(written_time)
+    has_offset = parsed.offset is not none
+    if log_has_offsets is some(expected) and has_offset != expected {
+      fail BadRow { message: "either every time needs a UTC offset, or none may have one" }
+    }
 
-      log_has_offsets = has_offset
-      Entry {
-        line: row.line,
-        time: moment_of(parsed),
-        written_time,
-        action: parse_action(row, lab),
-        area: parse_area(row.required("area")),
-        note: row.get("note"),
-      }
-    },
-  )
+    log_has_offsets = has_offset
+    Entry {
+      line: row.line,
+      time: moment_of(parsed),
+      written_time,
+      action: parse_action(row, lab),
+      area: parse_area(row.required("area")),
+      note: row.get("note"),
+    }
+  })
 
   entries.sort_by(entry => (entry.time, entry.line))
   entries

@@ -200,22 +200,22 @@ table Remark | typed: Str     | has_stray_quote: Bool {
 
 data TypedRow { who: Remark, note: Remark, is_spaced: Bool }
 type Place = Int where 0 <= it <= 4
-data Form { who_at: Place, note_at: Place, has_spare_columns: Bool }
+data Layout { who_at: Place, note_at: Place, has_spare_columns: Bool }
 
-fn Form.line(self, cells: [Str], who: Str, note: Str, padding: Str) -> Text {
+fn Layout.line(self, cells: [Str], who: Str, note: Str, padding: Str) -> Text {
   var all_cells = cells.map(cell => padding + cell)
   all_cells.insert(@who_at, who)
   all_cells.insert(@note_at + 1, note)
   all_cells.join(",")
 }
 
-fn expect_no_line_dropped(form: Form, rows: [TypedRow], lab: Limits) {
-  var text = form.line(["time", "action", "area", "material"], "who", "note", "")
-  if form.has_spare_columns { text.add(",".repeat(12)) }
+fn expect_no_line_dropped(layout: Layout, rows: [TypedRow], lab: Limits) {
+  var text = layout.line(["time", "action", "area", "material"], "who", "note", "")
+  if layout.has_spare_columns { text.add(",".repeat(12)) }
   for at, row in rows {
     cells: List<Str> = ["2026-05-04 09:00", "apply", "A{at + 1}", "salt"]
     padding = if row.is_spaced { " " } else { "" }
-    text.add("\n" + form.line(cells, row.who.typed, row.note.typed, padding))
+    text.add("\n" + layout.line(cells, row.who.typed, row.note.typed, padding))
   }
 
   entries = parse(text, lab) catch _ {
@@ -227,20 +227,28 @@ fn expect_no_line_dropped(form: Form, rows: [TypedRow], lab: Limits) {
     == List.filled_by(rows.size, at => (at + 2, "A{at + 1}"))
 }
 
-test "each line that's typed is read, or the log is refused" (form: Form, rows: List<TypedRow>) {
-  expect_no_line_dropped(form, rows, limits.parse(limits_text))
+test "each line that's typed is read, or the log is refused" (
+  layout: Layout,
+  rows: List<TypedRow>,
+) {
+  expect_no_line_dropped(layout, rows, limits.parse(limits_text))
 }
 
 test "no two quotes join lines, in any columns" {
   lab = limits.parse(limits_text)
-  form = Form { who_at: each(0..=4), note_at: each(0..=4), has_spare_columns: each(false, true) }
+  layout = Layout {
+    who_at: each(0..=4),
+    note_at: each(0..=4),
+    has_spare_columns: each(false, true),
+  }
+
   plain = TypedRow { who: :blank, note: :blank, is_spaced: each(false, true) }
   marked = Remark.all.map(who => TypedRow { ..plain, who })
     + Remark.all.map(note => TypedRow { ..plain, note })
   for first in marked {
     for last in marked {
-      expect_no_line_dropped(form, [first, last], lab)
-      expect_no_line_dropped(form, [first, plain, last], lab)
+      expect_no_line_dropped(layout, [first, last], lab)
+      expect_no_line_dropped(layout, [first, plain, last], lab)
     }
   }
 }
