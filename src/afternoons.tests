@@ -1,6 +1,7 @@
 // An hour of one digit may have been read from a 12-hour clock.
 import server/scenarios { CommandResult }
 import ./command { run_on }
+import ./helpers { log_of, slow_limits }
 import ./sheet { BadRow }
 import ./times { GivenTime }
 
@@ -11,13 +12,13 @@ fn refusal(place: Str, time: Str) -> CommandResult {
 }
 
 test "a rinse at three in the afternoon isn't given twelve more hours to dry" with scenarios {
-  expect run_on("2026-05-04 3:00,rinse,A1,\n2026-05-05 9:00,coat,A1,lime", "")
+  expect run_on(slow_limits, log_of("2026-05-04 3:00,rinse,A1,\n2026-05-05 9:00,coat,A1,lime"))
     == refusal("log.csv:2", "2026-05-04 3:00")
 }
 
 test "an evening's TIME isn't read as the morning" with scenarios {
   option = each("--now", "--since")
-  expect run_on("2026-05-04 18:45,apply,A1,salt", "{option} '2026-05-04 6:59'")
+  expect run_on(slow_limits, log_of("2026-05-04 18:45,apply,A1,salt"), "{option} '2026-05-04 6:59'")
     == refusal(option, "2026-05-04 6:59")
 }
 

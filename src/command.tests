@@ -1,26 +1,20 @@
-// Runs the whole command on a written log, for the tests that compare all that it prints.
+// Runs the real main on a simulated machine. Every test of the whole command goes through here.
 import server/scenarios { CommandResult, run_command, write_file }
 import ./main
 
-const limits_text = """
-  material,kind,max_contact,rinse_within,drying_time,max_applications
-  salt,compress,20m,30m,2d,2
-  pulp,compress,2h,none,1d,2
-  water,rinse,,,1d,
-  lime,coat,,,1d,2
-  """
+pub const file_arguments = "log.csv --limits limits.csv"
 
-pub fn run_on_log(log: Str, options: Str, more_limits: Str = "") -> CommandResult {
-  var ran = CommandResult {}
+// Plays a scene on a machine that has the two files. Most tests only need `run_on`.
+pub fn with_files(limits: [u8], log: [u8], scene: fn()) {
   scenarios.run(main.main, autostart: false, () => {
-    write_file("limits.csv", "{limits_text}\n{more_limits}")
+    write_file("limits.csv", limits)
     write_file("log.csv", log)
-    ran = run_command("log.csv --limits limits.csv {options}")
+    scene()
   })
-
-  ran
 }
 
-pub fn run_on(rows: Str, options: Str, more_limits: Str = "") -> CommandResult {
-  run_on_log("time,action,area,material\n{rows}\n", options, more_limits)
+pub fn run_on(limits: [u8], log: [u8], options: Str = "") -> CommandResult {
+  var ran = CommandResult {}
+  with_files(limits, log, () => { ran = run_command("{file_arguments} {options}") })
+  ran
 }

@@ -1,22 +1,7 @@
 // Whole reports of logs in which a compress goes on over one whose removal wasn't logged.
-import server/scenarios { CommandResult, run_command, write_file }
-import ./main
-
-const limits_text = """
-  material,kind,max_contact,rinse_within,drying_time,max_applications
-  salt,compress,20m,30m,2d,2
-  pulp,compress,2h,none,1d,2
-  water,rinse,,,1d,
-  lime,coat,,,1d,3
-  """
-
-fn expect_report(rows: Str, expected: CommandResult, options: Str = "") {
-  scenarios.run(main.main, autostart: false, () => {
-    write_file("limits.csv", limits_text)
-    write_file("log.csv", "time,action,area,material\n{rows}\n")
-    expect run_command("log.csv --limits limits.csv {options}") == expected
-  })
-}
+import server/scenarios { CommandResult }
+import ./command { run_on }
+import ./helpers { log_of, slow_limits }
 
 test "a forgotten removal isn't reported as a week of contact" with scenarios {
   rows = """
@@ -51,7 +36,7 @@ test "a forgotten removal isn't reported as a week of contact" with scenarios {
       line 5  2026-05-11 09:20  rinse with water
 
     """
-  expect_report(rows, CommandResult { exit_code: 1, stdout })
+  expect run_on(slow_limits, log_of(rows)) == CommandResult { exit_code: 1, stdout }
 }
 
 test "a forgotten compress is still on for a later rinse and coat" with scenarios {
@@ -87,7 +72,7 @@ test "a forgotten compress is still on for a later rinse and coat" with scenario
         ! too soon: the compress of line 2 hadn't been removed
 
     """
-  expect_report(rows, CommandResult { exit_code: 1, stdout })
+  expect run_on(slow_limits, log_of(rows)) == CommandResult { exit_code: 1, stdout }
 }
 
 test "one removal lifts both if the newer went on just at the limit" with scenarios {
@@ -129,7 +114,7 @@ test "one removal lifts both if the newer went on just at the limit" with scenar
       line 6  2026-05-04 09:35  rinse with water
 
     """
-  expect_report(rows, CommandResult { exit_code: 1, stdout })
+  expect run_on(slow_limits, log_of(rows)) == CommandResult { exit_code: 1, stdout }
 }
 
 test "a removal that names only the older material lifts it" with scenarios {
@@ -171,7 +156,7 @@ test "a removal that names only the older material lifts it" with scenarios {
       line 7  2026-05-04 09:45  rinse with water
 
     """
-  expect_report(rows, CommandResult { exit_code: 1, stdout })
+  expect run_on(slow_limits, log_of(rows)) == CommandResult { exit_code: 1, stdout }
 }
 
 test "it's the older compress's limit that counts" with scenarios {
@@ -192,7 +177,7 @@ test "it's the older compress's limit that counts" with scenarios {
       line 5  2026-05-04 10:20  rinse with water
 
     """
-  expect_report(rows, CommandResult { exit_code: 1, stdout }, "--at A1")
+  expect run_on(slow_limits, log_of(rows), "--at A1") == CommandResult { exit_code: 1, stdout }
 }
 
 test "a removal that's logged twice lifts both" with scenarios {
@@ -216,7 +201,7 @@ test "a removal that's logged twice lifts both" with scenarios {
       line 6  2026-05-04 09:45  rinse with water
 
     """
-  expect_report(rows, CommandResult { exit_code: 1, stdout }, "--at A1")
+  expect run_on(slow_limits, log_of(rows), "--at A1") == CommandResult { exit_code: 1, stdout }
 }
 
 test "each of three compresses is judged by itself" with scenarios {
@@ -242,7 +227,7 @@ test "each of three compresses is judged by itself" with scenarios {
       line 5  2026-05-04 09:34  remove salt of line 3 after 19m, and salt of line 4 after 4m
 
     """
-  expect_report(rows, CommandResult { exit_code: 1, stdout }, "--at A1")
+  expect run_on(slow_limits, log_of(rows), "--at A1") == CommandResult { exit_code: 1, stdout }
 }
 
 test "a forgotten removal can be added at the end of the log" with scenarios {
@@ -266,5 +251,5 @@ test "a forgotten removal can be added at the end of the log" with scenarios {
       line 5  2026-05-11 09:20  rinse with water
 
     """
-  expect_report(rows, CommandResult { stdout }, "--at B1")
+  expect run_on(slow_limits, log_of(rows), "--at B1") == CommandResult { stdout }
 }

@@ -42,7 +42,8 @@ pub fn plain_outline(cells: [Cell]) -> List<Area> {
 
 pub fn area_named(name: Str) -> Area { Area.parse(name) else panic("a test's area is valid") }
 
-pub const limits_text = """
+// Everything here dries within hours, so that a log of one day can meet or break each limit.
+pub const quick_limits = """
   material,kind,max_contact,rinse_within,drying_time,max_applications
   salt,compress,20m,30m,3h,1
   pulp,compress,1h,none,2h,2
@@ -51,13 +52,24 @@ pub const limits_text = """
   silicate,coat,,,30m,1
   """
 
-pub const log_header = "time,action,area,material,note\n"
+// Everything here takes days to dry, as in the owner's cases.
+pub const slow_limits = """
+  material,kind,max_contact,rinse_within,drying_time,max_applications
+  salt,compress,20m,30m,2d,2
+  pulp,compress,2h,none,1d,2
+  water,rinse,,,1d,
+  lime,coat,,,1d,2
+  """
 
+// Puts a header above some rows.
+pub fn log_of(rows: Str) -> Text { "time,action,area,material,note\n{rows}" }
+
+// Reads some rows by `quick_limits`.
 pub fn entries_of(rows: Str) -> List<Entry> {
-  work_log.parse(log_header + rows, limits.parse(limits_text))
+  work_log.parse(log_of(rows), limits.parse(quick_limits))
 }
 
-// Reads one day's rows, such as "09:00,apply,A1,salt". The first is on line 2.
+// Reads one day's rows, such as "09:00,apply,A1,salt", by `quick_limits`. The first is on line 2.
 pub fn day_of(rows: [Str]) -> List<Entry> {
   entries_of(rows.map(row => "2026-05-04 {row}").join("\n"))
 }

@@ -1,9 +1,9 @@
 // A row that's added to a file with no last line break runs on from the row before it.
 import random
 import server/scenarios { CommandResult }
-import ./command { run_on_log }
+import ./command { run_on }
+import ./helpers { quick_limits, slow_limits }
 import ./limits
-import ./helpers { limits_text }
 import ./sheet { BadSheet }
 import ./work_log
 
@@ -16,7 +16,7 @@ test "a row doesn't vanish into the note and the ignored columns" with scenarios
     2026-05-04 09:00,rinse,A1,,sky2026-05-04 10:00,coat,A1,lime
 
     """
-  expect run_on_log(log, "")
+  expect run_on(slow_limits, log)
     == CommandResult { exit_code: 2, stderr: "patches: log.csv:3: {joined}\n" }
 }
 
@@ -26,12 +26,12 @@ test "a joined row is found in the header's own order" with scenarios {
     rinse;A1;2026-05-04 09:00;;skycoat;A1;2026-05-04 10:00;lime
 
     """
-  expect run_on_log(log, "--now '2026-05-04 12:00'")
+  expect run_on(slow_limits, log, "--now '2026-05-04 12:00'")
     == CommandResult { exit_code: 2, stderr: "patches: log.csv:2: {joined}\n" }
 }
 
 test "the first row doesn't vanish into the header" with scenarios {
-  expect run_on_log("time,action,area,material,note2026-05-04 09:00,apply,A1,salt\n", "")
+  expect run_on(slow_limits, "time,action,area,material,note2026-05-04 09:00,apply,A1,salt\n")
     == CommandResult { exit_code: 2, stderr: "patches: log.csv:1: {joined}\n" }
 }
 
@@ -42,7 +42,7 @@ test "a material doesn't vanish into the ignored columns of the limits" {
 }
 
 fn is_refused(log: Str) -> Bool {
-  _ = work_log.parse(log, limits.parse(limits_text)) catch bad {
+  _ = work_log.parse(log, limits.parse(quick_limits)) catch bad {
     expect bad.mistakes == [sheet.Mistake { line: 2, message: joined }]
     return true
   }

@@ -1,6 +1,7 @@
 // Whole work lists, as the command prints them.
 import server/scenarios { CommandResult }
-import ./command { run_on, run_on_log }
+import ./command { run_on }
+import ./helpers { log_of, slow_limits }
 
 test "the list leaves out later lines, and marks what's overdue" with scenarios {
   rows = """
@@ -22,7 +23,8 @@ test "the list leaves out later lines, and marks what's overdue" with scenarios 
       after the work above (12 cells): A1:D3
 
     """
-  expect run_on(rows, "--now '2026-05-04 09:30'") == CommandResult { exit_code: 1, stdout }
+  expect run_on(slow_limits, log_of(rows), "--now '2026-05-04 09:30'")
+    == CommandResult { exit_code: 1, stdout }
 }
 
 test "a rinse is owed from each cell's own removal, and doesn't count over a compress"
@@ -52,7 +54,8 @@ test "a rinse is owed from each cell's own removal, and doesn't count over a com
       after the work above (8 cells): A1:B2, D1:E2
 
     """
-  expect run_on(rows, "--now '2026-05-04 09:45'") == CommandResult { exit_code: 1, stdout }
+  expect run_on(slow_limits, log_of(rows), "--now '2026-05-04 09:45'")
+    == CommandResult { exit_code: 1, stdout }
 }
 
 test "a forgotten compress is still listed after a newer one comes off" with scenarios {
@@ -77,7 +80,8 @@ test "a forgotten compress is still listed after a newer one comes off" with sce
       after the work above (2 cells): A1:B1
 
     """
-  expect run_on(rows, "--now '2026-05-11 09:30'") == CommandResult { exit_code: 1, stdout }
+  expect run_on(slow_limits, log_of(rows), "--now '2026-05-11 09:30'")
+    == CommandResult { exit_code: 1, stdout }
 }
 
 test "times are given in the offset that was asked for" with scenarios {
@@ -100,7 +104,8 @@ test "times are given in the offset that was asked for" with scenarios {
       after the work above (3 cells): A1:C1
 
     """
-  expect run_on(rows, "--now '2026-03-29 03:05+02:00'") == CommandResult { exit_code: 1, stdout }
+  expect run_on(slow_limits, log_of(rows), "--now '2026-03-29 03:05+02:00'")
+    == CommandResult { exit_code: 1, stdout }
 }
 
 test "each coat has a section, and an old flag doesn't hold it back" with scenarios {
@@ -131,7 +136,8 @@ test "each coat has a section, and an old flag doesn't hold it back" with scenar
       no more (1 cell): G1
 
     """
-  expect run_on(rows, "--now '2026-05-06 10:00'", "barium,coat,,,3d,1") == CommandResult { stdout }
+  expect run_on("{slow_limits}\nbarium,coat,,,3d,1", log_of(rows), "--now '2026-05-06 10:00'")
+    == CommandResult { stdout }
 }
 
 test "a time that isn't written like the log's is refused" with scenarios {
@@ -146,25 +152,27 @@ test "a time that isn't written like the log's is refused" with scenarios {
     ("today", `time should be like 2026-05-04 09:30, but is "today"`),
     ("", `time should be like 2026-05-04 09:30, but is ""`),
   )
-  expect run_on(rows, "--now '{now}'")
+  expect run_on(slow_limits, log_of(rows), "--now '{now}'")
     == CommandResult { exit_code: 2, stderr: "patches: --now: {message}\n" }
 }
 
 test "a later line still has to be valid" with scenarios {
   rows = "2026-05-04 09:00,apply,A1,salt\n2026-05-09 09:00,coat,A1,varnish"
   stderr = "patches: log.csv:3: the limits have no coat called \"varnish\"\n"
-  expect run_on(rows, "--now '2026-05-04 09:10'") == CommandResult { exit_code: 2, stderr }
+  expect run_on(slow_limits, log_of(rows), "--now '2026-05-04 09:10'")
+    == CommandResult { exit_code: 2, stderr }
 }
 
 test "--all is refused with --now" with scenarios {
-  ran = run_on("", "--all --now '2026-05-04 09:10'")
+  ran = run_on(slow_limits, log_of(""), "--all --now '2026-05-04 09:10'")
   expect ran.exit_code == 2 and ran.stdout == ""
   expect ran.stderr.contains("--all can't be used with --now")
 }
 
 test "an item's cells wrap under its first, whatever its material is called" with scenarios {
   rows = "2026-05-04 09:00,apply,A1:E1,pâte\u{1b}\n2026-05-04 09:05,remove,B1\n2026-05-04 09:05,remove,D1"
-  ran = run_on(rows, "--now '2026-05-04 09:10' -w 57", "pâte\u{1b},compress,1h,none,1d,1")
+  limits = "{slow_limits}\npâte\u{1b},compress,1h,none,1d,1"
+  ran = run_on(limits, log_of(rows), "--now '2026-05-04 09:10' -w 57")
   expect ran.stdout.contains("""
     Remove
       by 2026-05-04 10:00, pâte\u{fffd} of line 2 (3 cells): A1, C1,
@@ -177,10 +185,11 @@ test "a log with no entries takes either kind of time, and has nothing to do" wi
   now = each("2026-05-04 09:00", "2026-05-04 09:00+02:00")
   stdout = "At {now}. Later lines left out: 0.\n"
     + "\nRemove\n  nothing\n\nRinse\n  nothing\n\nCoat with lime\n  nothing\n"
-  expect run_on("", "--now '{now}'") == CommandResult { stdout }
+  expect run_on(slow_limits, log_of(""), "--now '{now}'") == CommandResult { stdout }
 }
 
 test "a fraction of a second in a limit is rounded to the safe side" with scenarios {
+  limits = "{slow_limits}\ngel,compress,1.9s,2.9s,3.1s,1\nmist,rinse,,,3.05s"
   rows = """
     2026-05-04 09:00,apply,A1:C1,gel
     2026-05-04 09:00:01,remove,B1:C1
@@ -200,11 +209,8 @@ test "a fraction of a second in a limit is rounded to the safe side" with scenar
       after the work above (2 cells): A1:B1
 
     """
-  expect run_on(
-    rows,
-    "--now '2026-05-04 09:00:01'",
-    "gel,compress,1.9s,2.9s,3.1s,1\nmist,rinse,,,3.05s",
-  ) == CommandResult { exit_code: 1, stdout }
+  expect run_on(limits, log_of(rows), "--now '2026-05-04 09:00:01'")
+    == CommandResult { exit_code: 1, stdout }
 }
 
 test "--at lists just its own cells, and those that no work has reached" with scenarios {
@@ -228,7 +234,8 @@ test "--at lists just its own cells, and those that no work has reached" with sc
       untreated (5 cells): F2, C3:F3
 
     """
-  expect run_on(rows, "--now '2026-05-04 12:00' --at C2:F3") == CommandResult { stdout }
+  expect run_on(slow_limits, log_of(rows), "--now '2026-05-04 12:00' --at C2:F3")
+    == CommandResult { stdout }
 }
 
 test "--at may be far too large to visit each cell" with scenarios {
@@ -250,8 +257,11 @@ test "--at may be far too large to visit each cell" with scenarios {
                                                           A3:ZZZZZZZZZZZ9999999999999999
 
     """
-  expect run_on(rows, "--now '2026-05-04 09:00' --at A1:ZZZZZZZZZZZ9999999999999999")
-    == CommandResult { exit_code: 1, stdout }
+  expect run_on(
+    slow_limits,
+    log_of(rows),
+    "--now '2026-05-04 09:00' --at A1:ZZZZZZZZZZZ9999999999999999",
+  ) == CommandResult { exit_code: 1, stdout }
 }
 
 test "a wall that may be wet from a compress that wasn't logged isn't offered for a coat"
@@ -277,7 +287,8 @@ test "a wall that may be wet from a compress that wasn't logged isn't offered fo
       after the work above (2 cells): B1:C1
 
     """
-  expect run_on(rows, "--now '2026-05-04 11:05'") == CommandResult { exit_code: 1, stdout }
+  expect run_on(slow_limits, log_of(rows), "--now '2026-05-04 11:05'")
+    == CommandResult { exit_code: 1, stdout }
 }
 
 test "--at trims the stray removals, but doesn't make any" with scenarios {
@@ -310,7 +321,7 @@ test "--at trims the stray removals, but doesn't make any" with scenarios {
       no more (1 cell): D1
 
     """
-  expect run_on(rows, "--now '2026-05-04 12:00' --at B1:E1")
+  expect run_on(slow_limits, log_of(rows), "--now '2026-05-04 12:00' --at B1:E1")
     == CommandResult { exit_code: 1, stdout }
 }
 
@@ -335,7 +346,8 @@ test "a rinse says where a compress has to come off first" with scenarios {
       after the work above (4 cells): A1:D1
 
     """
-  expect run_on(rows, "--now '2026-05-04 09:30'") == CommandResult { exit_code: 1, stdout }
+  expect run_on(slow_limits, log_of(rows), "--now '2026-05-04 09:30'")
+    == CommandResult { exit_code: 1, stdout }
 }
 
 test "the cells to uncover wrap like an item's" with scenarios {
@@ -346,7 +358,7 @@ test "the cells to uncover wrap like an item's" with scenarios {
     2026-05-04 09:25,remove,B1,
     2026-05-04 09:25,remove,D1,
     """
-  expect run_on(rows, "--now '2026-05-04 09:30' -w 36").stdout.contains("""
+  expect run_on(slow_limits, log_of(rows), "--now '2026-05-04 09:30' -w 36").stdout.contains("""
     (5 cells): A1:E1
         remove first (3 cells): A1, C1,
                                 E1
@@ -377,5 +389,5 @@ test "ignored columns may have the same heading" with scenarios {
       from 2026-05-05 07:00 (1 cell): C1
 
     """
-  expect run_on_log(log, "--now '2026-05-04 9:00'") == CommandResult { stdout }
+  expect run_on(slow_limits, log, "--now '2026-05-04 9:00'") == CommandResult { stdout }
 }

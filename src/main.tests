@@ -1,11 +1,10 @@
 // These tests run the real main on a simulated machine.
 import time
-import server/scenarios { CommandResult, run_command, start_command, write_file }
-import ./helpers { Corners, area_named, limits_text, log_header, read_map, wall_cells }
+import server/scenarios { CommandResult, run_command, start_command }
+import ./command { file_arguments, run_on, with_files }
+import ./helpers { Corners, area_named, log_of, quick_limits, read_map, wall_cells }
 import ./histories { Flag }
 import ./model { Spot, Tick, Work }
-
-const command = "log.csv --limits limits.csv"
 
 // The compress in C1 is never removed.
 const partial_removal = """
@@ -14,53 +13,42 @@ const partial_removal = """
   2026-05-04 09:20,rinse,A1:B1
   """
 
-fn with_log(rows: Str, scene: fn()) {
-  scenarios.run(main, autostart: false, () => {
-    write_file("limits.csv", limits_text)
-    write_file("log.csv", log_header + rows)
-    scene()
-  })
-}
-
 test "flagged regions are reported, and the others on request" with scenarios {
-  with_log(partial_removal, () => {
-    stdout = """
-      3 cells treated, in 2 regions, with 1 flagged.
-        no removal     1 cell in region 2
+  stdout = """
+    3 cells treated, in 2 regions, with 1 flagged.
+      no removal     1 cell in region 2
 
-          A    B    C
-        ┌─────────┬────┐
-      1 │ 1    1  │ 2! │
-        └─────────┴────┘
-      Numbers are regions. ! is flagged, and . is untreated.
+        A    B    C
+      ┌─────────┬────┐
+    1 │ 1    1  │ 2! │
+      └─────────┴────┘
+    Numbers are regions. ! is flagged, and . is untreated.
 
-      Region 2! (1 cell): C1
-        line 2  2026-05-04 09:00  apply salt [halo, left]
-          ! no removal: none is recorded here, so the contact time is unknown
+    Region 2! (1 cell): C1
+      line 2  2026-05-04 09:00  apply salt [halo, left]
+        ! no removal: none is recorded here, so the contact time is unknown
 
-      """
-    expect run_command(command) == CommandResult { exit_code: 1, stdout }
-    expect run_command("{command} --all").stdout.contains("\nRegion 1 (2 cells): A1:B1\n")
-  })
+    """
+  expect run_on(quick_limits, log_of(partial_removal)) == CommandResult { exit_code: 1, stdout }
+  expect run_on(quick_limits, log_of(partial_removal), "--all").stdout
+    .contains("\nRegion 1 (2 cells): A1:B1\n")
 }
 
 test "one place can be looked up, and the exit code is about that place" with scenarios {
-  with_log(partial_removal, () => {
-    stdout = """
-      B1 is reached by 1 region.
+  stdout = """
+    B1 is reached by 1 region.
 
-      Region 1 (2 cells): A1:B1
-        line 2  2026-05-04 09:00  apply salt [halo, left]
-        line 3  2026-05-04 09:15  remove salt of line 2 after 15m
-        line 4  2026-05-04 09:20  rinse with water
+    Region 1 (2 cells): A1:B1
+      line 2  2026-05-04 09:00  apply salt [halo, left]
+      line 3  2026-05-04 09:15  remove salt of line 2 after 15m
+      line 4  2026-05-04 09:20  rinse with water
 
-      """
-    expect run_command("{command} --at b1") == CommandResult { stdout }
-    expect run_command("{command} --at B1:F9").exit_code == 1
-    expect run_command("{command} --at D1")
-      == CommandResult { stdout: "No treatment is recorded in D1.\n" }
-    expect run_command("{command} --at halo").exit_code == 2
-  })
+    """
+  expect run_on(quick_limits, log_of(partial_removal), "--at b1") == CommandResult { stdout }
+  expect run_on(quick_limits, log_of(partial_removal), "--at B1:F9").exit_code == 1
+  expect run_on(quick_limits, log_of(partial_removal), "--at D1")
+    == CommandResult { stdout: "No treatment is recorded in D1.\n" }
+  expect run_on(quick_limits, log_of(partial_removal), "--at halo").exit_code == 2
 }
 
 // A region, as a person would read it from the report.
@@ -166,11 +154,10 @@ test "the printed summary, map and histories say what the model does" (
   spare_width: u8,
 ) with scenarios {
   spots = model.replay_wall(log)
-  with_log(model.rows_of(log), () => {
-    ran = run_command("{command} -w {Int(spare_width) + 1}{if shows_all { " --all" } else { "" }}")
-    expect ran.exit_code == Int(spots.any(spot => not spot.flags.is_empty())) and ran.stderr == ""
-    expect_report(ran.stdout, spots, spot => shows_all or not spot.flags.is_empty())
-  })
+  options = "-w {Int(spare_width) + 1}{if shows_all { " --all" } else { "" }}"
+  ran = run_on(quick_limits, log_of(model.rows_of(log)), options)
+  expect ran.exit_code == Int(spots.any(spot => not spot.flags.is_empty())) and ran.stderr == ""
+  expect_report(ran.stdout, spots, spot => shows_all or not spot.flags.is_empty())
 }
 
 test "--since prints what the model does, once the old flags are left out" (
@@ -182,17 +169,16 @@ test "--since prints what the model does, once the old flags are left out" (
   spots = full.map(spot => spot.as_reported_since(since))
   left_out = Set.of(full.filter(spot => not spots.has(spot)).map(spot => spot.done)).size
   start = model.time_of(since)
-  with_log(model.rows_of(log), () => {
-    ran = run_command("{command} --since '{start}'{if shows_all { " --all" } else { "" }}")
-    expect ran.exit_code == Int(spots.any(spot => not spot.flags.is_empty())) and ran.stderr == ""
-    (first_line, some(rest)) = ran.stdout.cut('\n') else panic("a report has several lines")
-    expect first_line == "Since {start}. Flagged regions left out: {left_out}."
-    expect_report(
-      rest,
-      spots,
-      spot => (shows_all and spot.is_recent(since)) or not spot.flags.is_empty(),
-    )
-  })
+  options = "--since '{start}'{if shows_all { " --all" } else { "" }}"
+  ran = run_on(quick_limits, log_of(model.rows_of(log)), options)
+  expect ran.exit_code == Int(spots.any(spot => not spot.flags.is_empty())) and ran.stderr == ""
+  (first_line, some(rest)) = ran.stdout.cut('\n') else panic("a report has several lines")
+  expect first_line == "Since {start}. Flagged regions left out: {left_out}."
+  expect_report(
+    rest,
+    spots,
+    spot => (shows_all and spot.is_recent(since)) or not spot.flags.is_empty(),
+  )
 }
 
 fn numbers_on_map(stdout: Str) -> List<(Area, Text)> {
@@ -209,14 +195,16 @@ test "with --since, the map's numbers and each history are those of the full rep
   log: List<Work>,
   since: Tick,
 ) with scenarios {
-  with_log(model.rows_of(log), () => {
-    full = run_command("{command} --all").stdout
-    part = run_command("{command} --all --since '{model.time_of(since)}'").stdout
-    told = paragraphs_of_regions(part)
-    expect told == paragraphs_of_regions(full).filter(paragraph => told.has(paragraph))
-    expect part.count("! no removal") == full.count("! no removal")
-    expect numbers_on_map(part) == numbers_on_map(full)
-  })
+  full = run_on(quick_limits, log_of(model.rows_of(log)), "--all").stdout
+  part = run_on(
+    quick_limits,
+    log_of(model.rows_of(log)),
+    "--all --since '{model.time_of(since)}'",
+  ).stdout
+  told = paragraphs_of_regions(part)
+  expect told == paragraphs_of_regions(full).filter(paragraph => told.has(paragraph))
+  expect part.count("! no removal") == full.count("! no removal")
+  expect numbers_on_map(part) == numbers_on_map(full)
 }
 
 test "--at prints the model's histories of that place, and no others" (
@@ -229,29 +217,26 @@ test "--at prints the model's histories of that place, and no others" (
     if place.area().has(cell) { asked.push(spots[at]) }
   }
 
-  with_log(model.rows_of(log), () => {
-    ran = run_command("{command} --at {place.area()}")
-    expect ran.exit_code == Int(asked.any(spot => not spot.flags.is_empty())) and ran.stderr == ""
-    _ = checked_regions(ran.stdout, spots, spot => asked.any(other => other.done == spot.done))
-  })
+  ran = run_on(quick_limits, log_of(model.rows_of(log)), "--at {place.area()}")
+  expect ran.exit_code == Int(asked.any(spot => not spot.flags.is_empty())) and ran.stderr == ""
+  _ = checked_regions(ran.stdout, spots, spot => asked.any(other => other.done == spot.done))
 }
 
 test "an empty log has nothing to flag" with scenarios {
-  with_log("", () => {
-    expect run_command(command)
-      == CommandResult { stdout: "0 cells treated, in 0 regions, with 0 flagged.\n" }
-  })
+  expect run_on(quick_limits, log_of(""))
+    == CommandResult { stdout: "0 cells treated, in 0 regions, with 0 flagged.\n" }
 }
 
 test "bad lines are all named, and there's no report" with scenarios {
-  with_log("noon,rinse,A1\n{partial_removal}\n2026-05-04 10:00,coat,A1,wax", () => {
-    stderr = """
-      patches: log.csv:2: time should be like 2026-05-04 09:30, but is "noon"
-      patches: log.csv:6: the limits have no coat called "wax"
+  stderr = """
+    patches: log.csv:2: time should be like 2026-05-04 09:30, but is "noon"
+    patches: log.csv:6: the limits have no coat called "wax"
 
-      """
-    expect run_command(command) == CommandResult { exit_code: 2, stderr }
-  })
+    """
+  expect run_on(
+    quick_limits,
+    log_of("noon,rinse,A1\n{partial_removal}\n2026-05-04 10:00,coat,A1,wax"),
+  ) == CommandResult { exit_code: 2, stderr }
 }
 
 fn warning_of_joined(file: Str, lines: Str) -> Text {
@@ -263,9 +248,7 @@ test "a mistyped line doesn't vanish into a note without a word" with scenarios 
     2026-05-04 09:00,rinse,A1,,"sky
     09:10, apply, A1-B2, salt, crack of 3"
     """
-  with_log(rows, () => {
-    expect run_command(command).stderr == warning_of_joined("log.csv", "line 2")
-  })
+  expect run_on(quick_limits, log_of(rows)).stderr == warning_of_joined("log.csv", "line 2")
 }
 
 test "a note of several lines is shown on one, and later rows keep their numbers" with scenarios {
@@ -282,10 +265,8 @@ test "a note of several lines is shown on one, and later rows keep their numbers
       line 4  2026-05-05 09:00  coat with lime
 
     """
-  with_log(rows, () => {
-    expect run_command("{command} --at A1")
-      == CommandResult { stdout, stderr: warning_of_joined("log.csv", "line 2") }
-  })
+  expect run_on(quick_limits, log_of(rows), "--at A1")
+    == CommandResult { stdout, stderr: warning_of_joined("log.csv", "line 2") }
 }
 
 test "ditto marks are refused at the line of the first" with scenarios {
@@ -295,20 +276,14 @@ test "ditto marks are refused at the line of the first" with scenarios {
     2026-05-04 09:10,apply,C1,salt,"
     """
   stderr = "patches: log.csv:3: a quoted cell runs on into what looks like another row\n"
-  with_log(rows, () => {
-    expect run_command(command) == CommandResult { exit_code: 2, stderr }
-  })
+  expect run_on(quick_limits, log_of(rows)) == CommandResult { exit_code: 2, stderr }
 }
 
 test "a lost line break in the limits is refused at its line" with scenarios {
+  limits = "material,kind,drying_time,note,maker,batch\nlime,coat,1d,newwax,coat,2d\n"
   stderr = "patches: limits.csv:2: it seems to hold another row, so a line break may be missing\n"
-  with_log("2026-05-04 09:00,coat,A1,lime", () => {
-    write_file(
-      "limits.csv",
-      "material,kind,drying_time,note,maker,batch\nlime,coat,1d,newwax,coat,2d\n",
-    )
-    expect run_command(command) == CommandResult { exit_code: 2, stderr }
-  })
+  expect run_on(limits, log_of("2026-05-04 09:00,coat,A1,lime"))
+    == CommandResult { exit_code: 2, stderr }
 }
 
 table LineEnd | typed: Str {
@@ -327,28 +302,24 @@ test "whatever lines quotes join, the log is refused or their rows are named" (
     rows.add("2026-05-04 09:00,rinse,A1,,\"sky{note}\"\n")
   }
 
-  with_log(rows, () => {
-    ran = run_command(command)
-    if joined.is_empty() {
-      expect ran.exit_code == 0 and ran.stderr == ""
-    } else if ran.exit_code == 2 {
-      expect ran.stdout == "" and ran.stderr.ends_with("what looks like another row\n")
-    } else {
-      lines = "{if joined.size == 1 { "line" } else { "lines" }} {joined.join(", ")}"
-      expect ran.exit_code == 0 and ran.stderr == warning_of_joined("log.csv", lines)
-    }
-  })
+  ran = run_on(quick_limits, log_of(rows))
+  if joined.is_empty() {
+    expect ran.exit_code == 0 and ran.stderr == ""
+  } else if ran.exit_code == 2 {
+    expect ran.stdout == "" and ran.stderr.ends_with("what looks like another row\n")
+  } else {
+    lines = "{if joined.size == 1 { "line" } else { "lines" }} {joined.join(", ")}"
+    expect ran.exit_code == 0 and ran.stderr == warning_of_joined("log.csv", lines)
+  }
 }
 
 test "joined lines are named in a header, and in the limits too" with scenarios {
-  with_log("", () => {
-    write_file("limits.csv", "material,kind,drying_time,\"a\nb\"\n\nlime,coat,1d,\"new\nwax 3\"")
-    expect run_command(command).stderr == warning_of_joined("limits.csv", "lines 1, 4")
-  })
+  limits = "material,kind,drying_time,\"a\nb\"\n\nlime,coat,1d,\"new\nwax 3\""
+  expect run_on(limits, log_of("")).stderr == warning_of_joined("limits.csv", "lines 1, 4")
 }
 
 test "files that are missing or swapped are refused" with scenarios {
-  with_log("", () => {
+  with_files(quick_limits, log_of(""), () => {
     (arguments, message) = each(
       ("x.csv -l limits.csv", "x.csv: no such file or folder"),
       ("limits.csv -l log.csv", "log.csv:1: the header lacks kind, drying_time"),
@@ -369,30 +340,27 @@ test "a damaged file gets either a report or a refusal" (
   position: u16,
   new_byte: u8?,
 ) with scenarios {
-  log = log_header + partial_removal
+  log = log_of(partial_removal)
   at = Int(position) % log.size
   is_in_note = log[..at].has('"') and log[at + 1..].has('"')
   splits_note = damages_log and is_in_note and new_byte is some('\n' | '\r')
-  with_log(partial_removal, () => {
-    if damages_log {
-      write_file("log.csv", damaged(log, position, new_byte))
-    } else {
-      write_file("limits.csv", damaged(limits_text, position, new_byte))
-    }
+  ran = if damages_log {
+    run_on(quick_limits, damaged(log, position, new_byte))
+  } else {
+    run_on(damaged(quick_limits, position, new_byte), log)
+  }
 
-    ran = run_command(command)
-    if ran.stdout.is_empty() {
-      expect ran.exit_code == 2 and ran.stderr.starts_with("patches: ")
-    } else {
-      expect ran.exit_code == if ran.stdout.contains("with 0 flagged") { 0 } else { 1 }
-      expect ran.stderr == if splits_note { warning_of_joined("log.csv", "line 2") } else { "" }
-    }
-  })
+  if ran.stdout.is_empty() {
+    expect ran.exit_code == 2 and ran.stderr.starts_with("patches: ")
+  } else {
+    expect ran.exit_code == if ran.stdout.contains("with 0 flagged") { 0 } else { 1 }
+    expect ran.stderr == if splits_note { warning_of_joined("log.csv", "line 2") } else { "" }
+  }
 }
 
 test "a reader that goes away ends the tool with 141" with scenarios {
-  with_log(partial_removal, () => {
-    process = start_command(command)
+  with_files(quick_limits, log_of(partial_removal), () => {
+    process = start_command(file_arguments)
     process.close_output()
     expect process.wait_for_exit(1m) == 141
   })

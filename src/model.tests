@@ -1,5 +1,5 @@
 // Compares the survey with a plain model, which replays a generated log over one cell at a time.
-// The model counts in minutes, and has its own copy of the limits in helpers.tests.
+// The model counts in minutes, and has its own copy of `quick_limits`.
 import ./grid { Cell }
 import ./helpers { Corners, entries_of, wall_cells }
 import ./histories { Flag }

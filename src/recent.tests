@@ -1,6 +1,7 @@
 // Whole reports on the recent work, as the command prints them.
 import server/scenarios { CommandResult }
 import ./command { run_on }
+import ./helpers { log_of, slow_limits }
 
 const two_days = """
   2026-05-04 09:00,apply,A1:C2,salt
@@ -44,7 +45,8 @@ test "old regions keep their numbers, and lose their flags" with scenarios {
       line 6  2026-05-05 09:15  remove salt of line 5 after 15m
 
     """
-  expect run_on(two_days, "--since '2026-05-05 00:00'") == CommandResult { exit_code: 1, stdout }
+  expect run_on(slow_limits, log_of(two_days), "--since '2026-05-05 00:00'")
+    == CommandResult { exit_code: 1, stdout }
 }
 
 test "--all adds the histories of recent regions, and no others" with scenarios {
@@ -66,7 +68,8 @@ test "--all adds the histories of recent regions, and no others" with scenarios 
       line 7  2026-05-05 09:25  rinse with water
 
     """
-  expect run_on(two_days, "--since '2026-05-05 09:25' --all") == CommandResult { stdout }
+  expect run_on(slow_limits, log_of(two_days), "--since '2026-05-05 09:25' --all")
+    == CommandResult { stdout }
 }
 
 test "a line at the very time makes a region recent, with its old flags too" with scenarios {
@@ -91,7 +94,8 @@ test "a line at the very time makes a region recent, with its old flags too" wit
         ! too soon: dried for 1d 4h 35m after line 3, and needed 2d
 
     """
-  expect run_on(early_coat, "--since '2026-05-05 14:00'") == CommandResult { exit_code: 1, stdout }
+  expect run_on(slow_limits, log_of(early_coat), "--since '2026-05-05 14:00'")
+    == CommandResult { exit_code: 1, stdout }
 }
 
 test "a line just before the time doesn't, and old flags don't set the exit code" with scenarios {
@@ -106,7 +110,8 @@ test "a line just before the time doesn't, and old flags don't set the exit code
     Numbers are regions. ! is flagged, and . is untreated.
 
     """
-  expect run_on(early_coat, "--since '2026-05-05 14:00:01'") == CommandResult { stdout }
+  expect run_on(slow_limits, log_of(early_coat), "--since '2026-05-05 14:00:01'")
+    == CommandResult { stdout }
 }
 
 test "the count is given even if nothing is left out" with scenarios {
@@ -137,7 +142,8 @@ test "the count is given even if nothing is left out" with scenarios {
         ! too soon: dried for 1d 4h 35m after line 3, and needed 2d
 
     """
-  expect run_on(early_coat, "--since '2026-05-01 08:00'") == CommandResult { exit_code: 1, stdout }
+  expect run_on(slow_limits, log_of(early_coat), "--since '2026-05-01 08:00'")
+    == CommandResult { exit_code: 1, stdout }
 }
 
 test "times are compared as moments, whatever their offsets" with scenarios {
@@ -158,7 +164,7 @@ test "times are compared as moments, whatever their offsets" with scenarios {
         ! too soon: dried for 17h after line 2, and needed 1d
 
     """
-  expect run_on(clock_change, "--since '2026-03-29 09:00+01:00'")
+  expect run_on(slow_limits, log_of(clock_change), "--since '2026-03-29 09:00+01:00'")
     == CommandResult { exit_code: 1, stdout }
 }
 
@@ -187,9 +193,11 @@ test "a compress with no removal is flagged however old it is, until that's logg
         ! too soon: the compress of line 2 hadn't been removed
 
     """
-  expect run_on(rows, "--since '2026-06-01 00:00'") == CommandResult { exit_code: 1, stdout }
+  expect run_on(slow_limits, log_of(rows), "--since '2026-06-01 00:00'")
+    == CommandResult { exit_code: 1, stdout }
 
-  mended = run_on("{rows}\n2026-05-04 09:30,remove,B1,", "--since '2026-06-01 00:00'")
+  mended =
+    run_on(slow_limits, log_of("{rows}\n2026-05-04 09:30,remove,B1,"), "--since '2026-06-01 00:00'")
   expect mended.exit_code == 0 and mended.stdout.contains("Flagged regions left out: 2.\n")
 }
 
@@ -201,7 +209,7 @@ test "the time is printed as a work list's is, even for a log with no entries" w
   )
   stdout = "Since {printed}. Flagged regions left out: 0.\n"
     + "0 cells treated, in 0 regions, with 0 flagged.\n"
-  expect run_on("", "--since '{written}'") == CommandResult { stdout }
+  expect run_on(slow_limits, log_of(""), "--since '{written}'") == CommandResult { stdout }
 }
 
 test "a time that isn't written like the log's is refused" with scenarios {
@@ -212,23 +220,26 @@ test "a time that isn't written like the log's is refused" with scenarios {
     (two_days, "2026-05-05", `time should be like 2026-05-04 09:30, but is "2026-05-05"`),
     (two_days, "", `time should be like 2026-05-04 09:30, but is ""`),
   )
-  expect run_on(rows, "--since '{since}'")
+  expect run_on(slow_limits, log_of(rows), "--since '{since}'")
     == CommandResult { exit_code: 2, stderr: "patches: --since: {message}\n" }
 }
 
 test "an old line still has to be valid" with scenarios {
   stderr = "patches: log.csv:2: the limits have no coat called \"varnish\"\n"
-  expect run_on("2026-05-01 09:00,coat,A1,varnish\n{two_days}", "--since '2026-05-05 00:00'")
-    == CommandResult { exit_code: 2, stderr }
+  expect run_on(
+    slow_limits,
+    log_of("2026-05-01 09:00,coat,A1,varnish\n{two_days}"),
+    "--since '2026-05-05 00:00'",
+  ) == CommandResult { exit_code: 2, stderr }
 }
 
 test "--since is refused with --now or --at" with scenarios {
   (option, value) = each(("--now", "2026-05-05 10:00"), ("--at", "A1"))
-  ran = run_on(two_days, "--since '2026-05-05 00:00' {option} '{value}'")
+  ran = run_on(slow_limits, log_of(two_days), "--since '2026-05-05 00:00' {option} '{value}'")
   expect ran.exit_code == 2 and ran.stdout == ""
   expect ran.stderr.contains("--since can't be used with {option}")
 }
 
 test "the help gives the option" with scenarios {
-  expect run_on("", "--help").stdout.contains("--since TIME")
+  expect run_on(slow_limits, log_of(""), "--help").stdout.contains("--since TIME")
 }

@@ -1,6 +1,7 @@
 // Whole reports, as the command prints them.
 import server/scenarios { CommandResult }
-import ./command { run_on, run_on_log }
+import ./command { run_on }
+import ./helpers { log_of, slow_limits }
 
 test "a removal that lifts nothing is flagged only if that's so in all of its area" with scenarios {
   log = """
@@ -32,7 +33,7 @@ test "a removal that lifts nothing is flagged only if that's so in all of its ar
         ! stray removal: it matches no compress anywhere in its area
 
     """
-  expect run_on_log(log, "--all") == CommandResult { exit_code: 1, stdout }
+  expect run_on(slow_limits, log, "--all") == CommandResult { exit_code: 1, stdout }
 }
 
 test "a late rinse, a coat too many and a wetted coat are each explained" with scenarios {
@@ -61,7 +62,7 @@ test "a late rinse, a coat too many and a wetted coat are each explained" with s
         ! too soon: dried for 5h 40m after line 7, and needed 1d
 
     """
-  expect run_on(rows, "--at A1") == CommandResult { exit_code: 1, stdout }
+  expect run_on(slow_limits, log_of(rows), "--at A1") == CommandResult { exit_code: 1, stdout }
 }
 
 test "a narrow page wraps the summary, the map and an outline, but not a history" with scenarios {
@@ -93,7 +94,7 @@ test "a narrow page wraps the summary, the map and an outline, but not a history
         ! no removal: none is recorded here, so the contact time is unknown
 
     """
-  expect run_on(rows, "--width 30") == CommandResult { exit_code: 1, stdout }
+  expect run_on(slow_limits, log_of(rows), "--width 30") == CommandResult { exit_code: 1, stdout }
 }
 
 test "a large wall is drawn in runs, and its cells are counted without commas" with scenarios {
@@ -121,10 +122,10 @@ test "a large wall is drawn in runs, and its cells are counted without commas" w
         ! too soon: dried for 7h after line 2, and needed 1d
 
     """
-  expect run_on(rows, "") == CommandResult { exit_code: 1, stdout }
+  expect run_on(slow_limits, log_of(rows)) == CommandResult { exit_code: 1, stdout }
 }
 
 test "a place with no treatment is named from its top left corner" with scenarios {
-  expect run_on("2026-05-04 09:00,apply,A1:C1,salt", "--at e2:d1")
+  expect run_on(slow_limits, log_of("2026-05-04 09:00,apply,A1:C1,salt"), "--at e2:d1")
     == CommandResult { stdout: "No treatment is recorded in D1:E2.\n" }
 }

@@ -1,15 +1,9 @@
 // Compares the printed work list with one that the model makes, a cell at a time, and with the
 // report that's printed once its advice has been taken.
-import server/scenarios { CommandResult, run_command, write_file }
-import ./helpers { Corners, limits_text, log_header, plain_outline, wall_cells }
-import ./main
+import server/scenarios { CommandResult }
+import ./command { run_on }
+import ./helpers { Corners, log_of, plain_outline, quick_limits, wall_cells }
 import ./model { Job, Spot, Tick, Work }
-
-fn run_on(rows: Str, options: Str) -> CommandResult {
-  write_file("limits.csv", limits_text)
-  write_file("log.csv", log_header + rows)
-  run_command("log.csv --limits limits.csv --width 999 {options}")
-}
 
 fn time_at(minute: Int) -> Text {
   "2026-05-04 {(minute / 60).zero_pad(2)}:{(minute % 60).zero_pad(2)}"
@@ -102,10 +96,8 @@ fn modeled_list(log: [Work], tick: Tick, place: Area?) -> CommandResult {
 
 fn expect_as_modeled(log: [Work], tick: Tick, place: Area?) {
   at = if place is some(area) { "--at {area}" } else { "" }
-  scenarios.run(main.main, autostart: false, () => {
-    expect run_on(model.rows_of(log), "--now '{time_at(tick * 10)}' {at}")
-      == modeled_list(log, tick, place)
-  })
+  options = "--now '{time_at(tick * 10)}' --width 999 {at}"
+  expect run_on(quick_limits, log_of(model.rows_of(log)), options) == modeled_list(log, tick, place)
 }
 
 fn in_one_cell(jobs: [(Tick, Job)]) -> List<Work> {
@@ -126,7 +118,7 @@ test "work that piles up in one cell is listed as the model says" (
 }
 
 fn flags_in_report(rows: Str) -> List<Text> {
-  report = run_on(rows, "--at A1").stdout
+  report = run_on(quick_limits, log_of(rows), "--at A1").stdout
   report.lines().filter(line => line.starts_with("    ! ")).map(line => copy line)
 }
 
@@ -155,20 +147,18 @@ test "a coat gains no flag from its listed time on, and is too soon before it" (
 
   now = tick * 10
   rows = model.rows_of(in_one_cell(done))
-  scenarios.run(main.main, autostart: false, () => {
-    list = run_on(rows, "--now '{time_at(now)}' --at A1").stdout
-    old_flags = flags_in_report(rows)
-    for coat in ["lime", "silicate"] {
-      first = allowed_from(list, coat, now) else continue
-      expect flags_in_report("{rows}\n{time_at(first + delay)},coat,A1,{coat}") == old_flags
-      expect flags_in_report("{rows}\n{time_at(first)},coat,A1,{coat}") == old_flags
-      if first == now { continue }
+  list = run_on(quick_limits, log_of(rows), "--now '{time_at(now)}' --at A1").stdout
+  old_flags = flags_in_report(rows)
+  for coat in ["lime", "silicate"] {
+    first = allowed_from(list, coat, now) else continue
+    expect flags_in_report("{rows}\n{time_at(first + delay)},coat,A1,{coat}") == old_flags
+    expect flags_in_report("{rows}\n{time_at(first)},coat,A1,{coat}") == old_flags
+    if first == now { continue }
 
-      hasty = flags_in_report("{rows}\n{time_at(first - 1)}:59,coat,A1,{coat}")
-      expect hasty.size == old_flags.size + 1
-      expect hasty[old_flags.size].starts_with("    ! too soon")
-    }
-  })
+    hasty = flags_in_report("{rows}\n{time_at(first - 1)}:59,coat,A1,{coat}")
+    expect hasty.size == old_flags.size + 1
+    expect hasty[old_flags.size].starts_with("    ! too soon")
+  }
 }
 
 test "a rinse settles what's owed, unless the list says to remove something first" (
@@ -179,10 +169,8 @@ test "a rinse settles what's owed, unless the list says to remove something firs
   residue: List<(Tick, Job)> = [(0, :salt), (0, :remove_salt)]
   rows = model.rows_of(in_one_cell(residue + jobs.filter(job => job.0 <= tick)))
   now = time_at(tick * 10)
-  scenarios.run(main.main, autostart: false, () => {
-    list = run_on(rows, "--now '{now}'").stdout
-    is_settled =
-      run_on("{rows}\n{now},rinse,A1", "--now '{now}'").stdout.contains("Rinse\n  nothing")
-    expect is_settled == not list.contains("remove first")
-  })
+  list = run_on(quick_limits, log_of(rows), "--now '{now}'").stdout
+  rinsed = run_on(quick_limits, log_of("{rows}\n{now},rinse,A1"), "--now '{now}'").stdout
+  is_settled = rinsed.contains("Rinse\n  nothing")
+  expect is_settled == not list.contains("remove first")
 }

@@ -1,4 +1,4 @@
-import ./helpers { day_of, entries_of, limits_text }
+import ./helpers { day_of, entries_of, quick_limits }
 
 fn mistakes_in(rows: Str) -> List<Text> {
   _ = entries_of(rows) catch bad { return bad.mistakes.map(mistake => mistake.message) }
@@ -169,7 +169,7 @@ test "quotes can't hide a line, wherever they stand" {
     ],
   )
   text = lines.join(each("\n", "\r\n")).replace(",", each(",", ";", "\t"))
-  expect parse(text, limits.parse(limits_text)) fails bad
+  expect parse(text, limits.parse(quick_limits)) fails bad
     and bad.mistakes.map(mistake => mistake.message) == [swallowed]
 }
 
@@ -179,13 +179,13 @@ test "a note of several lines may speak of work" {
     "time,action,area,material,note\n2026-05-04 09:00,rinse,A1,,\"{note}\"",
     "note,who,time,action,area,material\n\"{note}\nAB\",,2026-05-04 09:00,rinse,A1",
   )
-  expect parse(text, limits.parse(limits_text)).size == 1
+  expect parse(text, limits.parse(quick_limits)).size == 1
 }
 
 test "commas in a note don't hide a log's semicolons" {
   note = "sky\nhalo, left\nrobe, hem\nhand, right\ndone"
   text = "time;action;area;material;note\n2026-05-04 09:00;rinse;A1;;\"{note}\""
-  expect parse(text, limits.parse(limits_text)).map(entry => entry.note) == [note]
+  expect parse(text, limits.parse(quick_limits)).map(entry => entry.note) == [note]
 }
 
 // What a person may type in a column of free text.
@@ -231,11 +231,11 @@ test "each line that's typed is read, or the log is refused" (
   layout: Layout,
   rows: List<TypedRow>,
 ) {
-  expect_no_line_dropped(layout, rows, limits.parse(limits_text))
+  expect_no_line_dropped(layout, rows, limits.parse(quick_limits))
 }
 
 test "no two quotes join lines, in any columns" {
-  lab = limits.parse(limits_text)
+  lab = limits.parse(quick_limits)
   layout = Layout {
     who_at: each(0..=4),
     note_at: each(0..=4),
@@ -258,7 +258,7 @@ test "two more columns change nothing, unless they repeat one that's read" {
   headings: List<Str> = header.split(',').list() + ["Note", "photo", "Photo", "kind", ""]
   (first, last, separator) = (each(headings), each(headings), each(",", ";"))
   text = "{first},{header},{last}\nx,{row},y".replace(",", separator)
-  lab = limits.parse(limits_text)
+  lab = limits.parse(quick_limits)
   if [first, last].any(heading => header.split(',').has(heading.lower_ascii())) {
     expect parse(text, lab) fails bad and bad.mistakes[0].message.ends_with(" twice")
   } else {
