@@ -61,6 +61,13 @@ pub const slow_limits = """
   lime,coat,,,1d,2
   """
 
+// The compress in C1 is never removed.
+pub const partial_removal = """
+  2026-05-04 09:00,apply,A1:C1,salt,"halo, left"
+  2026-05-04 09:15,remove,A1:B1
+  2026-05-04 09:20,rinse,A1:B1
+  """
+
 // Puts a header above some rows.
 pub fn log_of(rows: Str) -> Text { "time,action,area,material,note\n{rows}" }
 

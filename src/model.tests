@@ -120,13 +120,20 @@ pub fn Spot.as_reported_since(self, since: Tick) -> Spot {
   if @is_recent(since) or not @lying.is_empty() { self } else { Spot { ..self, flags: Set() } }
 }
 
-pub fn time_of(tick: Tick) -> Text { "2026-05-04 0{tick / 6}:{tick % 6}0" }
+pub fn time_at(minute: Int) -> Text {
+  "2026-05-04 {(minute / 60).zero_pad(2)}:{(minute % 60).zero_pad(2)}"
+}
 
 fn Work.row(self) -> Text {
-  "{time_of(@tick)},{@job.verb.name},{@corners.area()},{@job.material}"
+  "{time_at(@tick * 10)},{@job.verb.name},{@corners.area()},{@job.material}"
 }
 
 pub fn rows_of(log: [Work]) -> Text { log.map(work => work.row()).join("\n") }
+
+pub fn in_one_cell(jobs: [(Tick, Job)]) -> List<Work> {
+  corners = Corners { columns: (0, 0), rows: (0, 0) }
+  jobs.map(((tick, job)) => Work { tick, job, corners })
+}
 
 fn expect_same(dossier: Dossier, spot: Spot) {
   lines = dossier.history.map(entry => entry.line)
@@ -190,6 +197,5 @@ test "every cell has the history, the contacts and the flags that the model give
 }
 
 test "compresses that pile up in one place come off as the model says" (jobs: List<(Tick, Job)>) {
-  corners = Corners { columns: (0, 0), rows: (0, 0) }
-  expect_as_modeled(jobs.map(((tick, job)) => Work { tick, job, corners }))
+  expect_as_modeled(in_one_cell(jobs))
 }

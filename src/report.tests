@@ -1,7 +1,50 @@
 // Whole reports, as the command prints them.
 import server/scenarios { CommandResult }
 import ./command { run_on }
-import ./helpers { log_of, slow_limits }
+import ./helpers { log_of, partial_removal, quick_limits, slow_limits }
+
+test "flagged regions are reported, and the others on request" with scenarios {
+  stdout = """
+    3 cells treated, in 2 regions, with 1 flagged.
+      no removal     1 cell in region 2
+
+        A    B    C
+      ┌─────────┬────┐
+    1 │ 1    1  │ 2! │
+      └─────────┴────┘
+    Numbers are regions. ! is flagged, and . is untreated.
+
+    Region 2! (1 cell): C1
+      line 2  2026-05-04 09:00  apply salt [halo, left]
+        ! no removal: none is recorded here, so the contact time is unknown
+
+    """
+  expect run_on(quick_limits, log_of(partial_removal)) == CommandResult { exit_code: 1, stdout }
+  expect run_on(quick_limits, log_of(partial_removal), "--all").stdout
+    .contains("\nRegion 1 (2 cells): A1:B1\n")
+}
+
+test "one place can be looked up, and the exit code is about that place" with scenarios {
+  stdout = """
+    B1 is reached by 1 region.
+
+    Region 1 (2 cells): A1:B1
+      line 2  2026-05-04 09:00  apply salt [halo, left]
+      line 3  2026-05-04 09:15  remove salt of line 2 after 15m
+      line 4  2026-05-04 09:20  rinse with water
+
+    """
+  expect run_on(quick_limits, log_of(partial_removal), "--at b1") == CommandResult { stdout }
+  expect run_on(quick_limits, log_of(partial_removal), "--at B1:F9").exit_code == 1
+  expect run_on(quick_limits, log_of(partial_removal), "--at D1")
+    == CommandResult { stdout: "No treatment is recorded in D1.\n" }
+  expect run_on(quick_limits, log_of(partial_removal), "--at halo").exit_code == 2
+}
+
+test "an empty log has nothing to flag" with scenarios {
+  expect run_on(quick_limits, log_of(""))
+    == CommandResult { stdout: "0 cells treated, in 0 regions, with 0 flagged.\n" }
+}
 
 test "a removal that lifts nothing is flagged only if that's so in all of its area" with scenarios {
   log = """

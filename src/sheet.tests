@@ -1,4 +1,7 @@
+import server/scenarios { CommandResult }
+import ./command { run_on }
 import ./forms { Column }
+import ./helpers { slow_limits }
 
 fn is_first_name(cell: Str) -> Bool { cell is "Ada" | "Bo" | "Cy" }
 
@@ -54,4 +57,30 @@ test "every bad row is reported" {
     "line 4: it has more cells than the header",
     "line 5: a quote isn't closed",
   ]
+}
+
+test "ignored columns may have the same heading" with scenarios {
+  log = """
+    time,action,area,material,photo,photo,next,due
+    2026-05-04 0:30,rinse,A1,,P1,P2,coat,2026-05-05 09:00
+    2026-05-04 03:00,rinse,B1,,P3,P4
+    2026-05-04 7:00,rinse,C1
+
+    """
+  stdout = """
+    At 2026-05-04 09:00. Later lines left out: 0.
+
+    Remove
+      nothing
+
+    Rinse
+      nothing
+
+    Coat with lime
+      from 2026-05-05 00:30 (1 cell): A1
+      from 2026-05-05 03:00 (1 cell): B1
+      from 2026-05-05 07:00 (1 cell): C1
+
+    """
+  expect run_on(slow_limits, log, "--now '2026-05-04 9:00'") == CommandResult { stdout }
 }

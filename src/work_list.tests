@@ -3,11 +3,7 @@
 import server/scenarios { CommandResult }
 import ./command { run_on }
 import ./helpers { Corners, log_of, plain_outline, quick_limits, wall_cells }
-import ./model { Job, Spot, Tick, Work }
-
-fn time_at(minute: Int) -> Text {
-  "2026-05-04 {(minute / 60).zero_pad(2)}:{(minute % 60).zero_pad(2)}"
-}
+import ./model { Job, Spot, Tick, Work, in_one_cell, time_at }
 
 // The start of an item's line, and its place in its section.
 data Label { order: (Int, Int), words: Text }
@@ -98,11 +94,6 @@ fn expect_as_modeled(log: [Work], tick: Tick, place: Area?) {
   at = if place is some(area) { "--at {area}" } else { "" }
   options = "--now '{time_at(tick * 10)}' --width 999 {at}"
   expect run_on(quick_limits, log_of(model.rows_of(log)), options) == modeled_list(log, tick, place)
-}
-
-fn in_one_cell(jobs: [(Tick, Job)]) -> List<Work> {
-  corners = Corners { columns: (0, 0), rows: (0, 0) }
-  jobs.map(((tick, job)) => Work { tick, job, corners })
 }
 
 test "the printed list is the model's" (log: List<Work>, tick: Tick, place: Corners?)
