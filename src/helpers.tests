@@ -108,3 +108,7 @@ pub fn read_map(lines: [Text]) -> List<Tile> {
 
   tiles
 }
+
+pub fn multiline_warning(file: Str, lines: Str) -> Text {
+  "patches: {file}: a quoted cell runs on from {lines}, so check that it hides no row\n"
+}

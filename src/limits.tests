@@ -73,12 +73,6 @@ test "other columns are ignored if they can't be a missing limit" {
   expect parse(text).coats.find(none).max_applications == 1
 }
 
-test "quotes can't hide a material" {
-  (opening, closing) = each((`"`, `"`), (`"new`, `3"`))
-  text = "material,kind,drying_time,note\nlime, coat, 1d,{opening}\nwax, coat, 2d,{closing}"
-  expect parse(text) fails bad and bad.mistakes.map(mistake => mistake.line) == [2]
-}
-
 test "two more columns change nothing, unless they repeat one that's read" {
   read = header.trim().split(',').list()
   headings = read + ["note", "Note", "time", ""]

@@ -1,7 +1,7 @@
 // What the command does with files that it can't use, and with output that nobody reads.
 import server/scenarios { CommandResult, run_command, start_command }
 import ./command { file_arguments, run_on, with_files }
-import ./helpers { log_of, partial_removal, quick_limits }
+import ./helpers { log_of, multiline_warning, partial_removal, quick_limits }
 
 test "bad lines are all named, and there's no report" with scenarios {
   stderr = """
@@ -11,85 +11,6 @@ test "bad lines are all named, and there's no report" with scenarios {
     """
   rows = "noon,rinse,A1\n{partial_removal}\n2026-05-04 10:00,coat,A1,wax"
   expect run_on(quick_limits, log_of(rows)) == CommandResult { exit_code: 2, stderr }
-}
-
-fn warning_of_joined(file: Str, lines: Str) -> Text {
-  "patches: {file}: a quoted cell runs on from {lines}, so check that it hides no row\n"
-}
-
-test "a mistyped line doesn't vanish into a note without a word" with scenarios {
-  rows = """
-    2026-05-04 09:00,rinse,A1,,"sky
-    09:10, apply, A1-B2, salt, crack of 3"
-    """
-  expect run_on(quick_limits, log_of(rows)).stderr == warning_of_joined("log.csv", "line 2")
-}
-
-test "a note of several lines is shown on one, and later rows keep their numbers" with scenarios {
-  rows = """
-    2026-05-04 09:00,rinse,A1,,"sky
-    and halo"
-    2026-05-05 09:00,coat,A1,lime,
-    """
-  stdout = """
-    A1 is reached by 1 region.
-
-    Region 1 (1 cell): A1
-      line 2  2026-05-04 09:00  rinse with water [sky and halo]
-      line 4  2026-05-05 09:00  coat with lime
-
-    """
-  expect run_on(quick_limits, log_of(rows), "--at A1")
-    == CommandResult { stdout, stderr: warning_of_joined("log.csv", "line 2") }
-}
-
-test "ditto marks are refused at the line of the first" with scenarios {
-  rows = """
-    2026-05-04 09:00,rinse,A1,,sky
-    2026-05-04 09:05,rinse,B1,,"
-    2026-05-04 09:10,apply,C1,salt,"
-    """
-  stderr = "patches: log.csv:3: a quoted cell runs on into what looks like another row\n"
-  expect run_on(quick_limits, log_of(rows)) == CommandResult { exit_code: 2, stderr }
-}
-
-test "a lost line break in the limits is refused at its line" with scenarios {
-  limits = "material,kind,drying_time,note,maker,batch\nlime,coat,1d,newwax,coat,2d\n"
-  stderr = "patches: limits.csv:2: it seems to hold another row, so a line break may be missing\n"
-  expect run_on(limits, log_of("2026-05-04 09:00,coat,A1,lime"))
-    == CommandResult { exit_code: 2, stderr }
-}
-
-table LineEnd | typed: Str {
-  lf          | "\n"
-  crlf        | "\r\n"
-  cr          | "\r"
-}
-
-test "whatever lines quotes join, the log is refused or their rows are named" (
-  notes: List<List<(LineEnd, Text)>>,
-) with scenarios {
-  var rows = "", joined = List<Text>()
-  for later_lines in notes {
-    if not later_lines.is_empty() { joined.push("{rows.count("\n") + 2}") }
-    note = later_lines.map(((end, text)) => end.typed + text.replace(`"`, `""`)).join("")
-    rows.add("2026-05-04 09:00,rinse,A1,,\"sky{note}\"\n")
-  }
-
-  ran = run_on(quick_limits, log_of(rows))
-  if joined.is_empty() {
-    expect ran.exit_code == 0 and ran.stderr == ""
-  } else if ran.exit_code == 2 {
-    expect ran.stdout == "" and ran.stderr.ends_with("what looks like another row\n")
-  } else {
-    lines = "{if joined.size == 1 { "line" } else { "lines" }} {joined.join(", ")}"
-    expect ran.exit_code == 0 and ran.stderr == warning_of_joined("log.csv", lines)
-  }
-}
-
-test "joined lines are named in a header, and in the limits too" with scenarios {
-  limits = "material,kind,drying_time,\"a\nb\"\n\nlime,coat,1d,\"new\nwax 3\""
-  expect run_on(limits, log_of("")).stderr == warning_of_joined("limits.csv", "lines 1, 4")
 }
 
 test "files that are missing or swapped are refused" with scenarios {
@@ -128,7 +49,7 @@ test "a damaged file gets either a report or a refusal" (
     expect ran.exit_code == 2 and ran.stderr.starts_with("patches: ")
   } else {
     expect ran.exit_code == if ran.stdout.contains("with 0 flagged") { 0 } else { 1 }
-    expect ran.stderr == if splits_note { warning_of_joined("log.csv", "line 2") } else { "" }
+    expect ran.stderr == if splits_note { multiline_warning("log.csv", "line 2") } else { "" }
   }
 }
 

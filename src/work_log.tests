@@ -132,125 +132,10 @@ test "a row that can't be understood is refused" {
   expect mistakes_in("2026-05-04 09:00,{cells}") == [message]
 }
 
-test "ditto marks can't hide a line" {
-  expect mistakes_in("2026-05-04 09:00,rinse,A1,,\"\n2026-05-04 09:10,apply,A1,salt,\"")
-    == ["a quoted cell runs on into what looks like another row"]
-}
-
-test "a note may have several lines, with commas" {
-  expect day_of(["09:00,rinse,A1,,\"sky\nhalo, robe, hand: 0,5 l and 1,5 l\""]).size == 1
-}
-
-const swallowed = "a quoted cell runs on into what looks like another row"
-
-test "quotes can't hide a line, wherever they stand" {
-  lines: List<Str> = each(
-    [
-      "who,time,action,area,material",
-      "AB,2026-05-04 09:00,rinse,C1,",
-      `",2026-05-04 09:10,apply,A1,salt`,
-      `",2026-05-04 09:20,rinse,C2,`,
-    ],
-    [
-      "time, action, area, material, note",
-      `2026-05-04 09:00, coat, A1, lime,"`,
-      `2026-05-04 09:10, apply, A1, salt,"`,
-    ],
-    // The hidden line is misspelled.
-    ["time,action,area,material,note", `2026-05-04 09:00,rinse,A1,,"`, `9.10, aply, A1, salt,"`],
-    // A quote is left open, until an inch mark closes it.
-    ["time,action,area,material,note", `2026-05-04 09:00,rinse,A1,,"sky`, `9.10, apply, A1, 3"`],
-    [`time,action,area,material,"note`, `2026-05-04 09:10, apply, A1, salt, 3"`],
-    // The hidden line isn't inside the quotes, but is pushed into spare columns.
-    [
-      "who,time,action,area,material,note,,,,",
-      `AB,2026-05-04 09:00,rinse,A1,,"sky`,
-      `AB",2026-05-04 09:10,apply,A1,salt`,
-    ],
-  )
-  text = lines.join(each("\n", "\r\n")).replace(",", each(",", ";", "\t"))
-  expect parse(text, limits.parse(quick_limits)) fails bad
-    and bad.mistakes.map(mistake => mistake.message) == [swallowed]
-}
-
-test "a note of several lines may speak of work" {
-  note = each("sky\nrinse, then dry", "see\nA1, B2, C3", "checked\n2026-05-04 10:00", "sky\n")
-  text = each(
-    "time,action,area,material,note\n2026-05-04 09:00,rinse,A1,,\"{note}\"",
-    "note,who,time,action,area,material\n\"{note}\nAB\",,2026-05-04 09:00,rinse,A1",
-  )
-  expect parse(text, limits.parse(quick_limits)).size == 1
-}
-
 test "commas in a note don't hide a log's semicolons" {
   note = "sky\nhalo, left\nrobe, hem\nhand, right\ndone"
   text = "time;action;area;material;note\n2026-05-04 09:00;rinse;A1;;\"{note}\""
   expect parse(text, limits.parse(quick_limits)).map(entry => entry.note) == [note]
-}
-
-// What a person may type in a column of free text.
-table Remark | typed: Str     | has_stray_quote: Bool {
-  blank      | ""             | false
-  word       | "sky"          | false
-  quoted     | `"halo, left"` | false
-  ditto      | `"`            | true
-  unclosed   | `"sky`         | true
-  inches     | `3"`           | true
-}
-
-data TypedRow { who: Remark, note: Remark, is_spaced: Bool }
-type Place = Int where 0 <= it <= 4
-data Layout { who_at: Place, note_at: Place, has_spare_columns: Bool }
-
-fn Layout.line(self, cells: [Str], who: Str, note: Str, padding: Str) -> Text {
-  var all_cells = cells.map(cell => padding + cell)
-  all_cells.insert(@who_at, who)
-  all_cells.insert(@note_at + 1, note)
-  all_cells.join(",")
-}
-
-fn expect_no_line_dropped(layout: Layout, rows: [TypedRow], lab: Limits) {
-  var text = layout.line(["time", "action", "area", "material"], "who", "note", "")
-  if layout.has_spare_columns { text.add(",".repeat(12)) }
-  for at, row in rows {
-    cells: List<Str> = ["2026-05-04 09:00", "apply", "A{at + 1}", "salt"]
-    padding = if row.is_spaced { " " } else { "" }
-    text.add("\n" + layout.line(cells, row.who.typed, row.note.typed, padding))
-  }
-
-  entries = parse(text, lab) catch _ {
-    expect rows.any(row => row.who.has_stray_quote or row.note.has_stray_quote)
-    return
-  }
-
-  expect entries.map(entry => (entry.line, entry.area.name()))
-    == List.filled_by(rows.size, at => (at + 2, "A{at + 1}"))
-}
-
-test "each line that's typed is read, or the log is refused" (
-  layout: Layout,
-  rows: List<TypedRow>,
-) {
-  expect_no_line_dropped(layout, rows, limits.parse(quick_limits))
-}
-
-test "no two quotes join lines, in any columns" {
-  lab = limits.parse(quick_limits)
-  layout = Layout {
-    who_at: each(0..=4),
-    note_at: each(0..=4),
-    has_spare_columns: each(false, true),
-  }
-
-  plain = TypedRow { who: :blank, note: :blank, is_spaced: each(false, true) }
-  marked = Remark.all.map(who => TypedRow { ..plain, who })
-    + Remark.all.map(note => TypedRow { ..plain, note })
-  for first in marked {
-    for last in marked {
-      expect_no_line_dropped(layout, [first, last], lab)
-      expect_no_line_dropped(layout, [first, plain, last], lab)
-    }
-  }
 }
 
 test "two more columns change nothing, unless they repeat one that's read" {

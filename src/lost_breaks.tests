@@ -1,13 +1,14 @@
-// A row that's added to a file with no last line break runs on from the row before it.
+// A row that's added to a file with no last line break runs on from the row before it. These
+// tests are of the search for rows that are hidden that way, in hidden_rows.stet.
 import random
 import server/scenarios { CommandResult }
 import ./command { run_on }
-import ./helpers { quick_limits, slow_limits }
+import ./helpers { log_of, quick_limits, slow_limits }
 import ./limits
 import ./sheet { BadSheet }
 import ./work_log
 
-const joined = "it seems to hold another row, so a line break may be missing"
+const lost_break = "it seems to hold another row, so a line break may be missing"
 
 test "a row doesn't vanish into the note and the ignored columns" with scenarios {
   log = """
@@ -17,33 +18,40 @@ test "a row doesn't vanish into the note and the ignored columns" with scenarios
 
     """
   expect run_on(slow_limits, log)
-    == CommandResult { exit_code: 2, stderr: "patches: log.csv:3: {joined}\n" }
+    == CommandResult { exit_code: 2, stderr: "patches: log.csv:3: {lost_break}\n" }
 }
 
-test "a joined row is found in the header's own order" with scenarios {
+test "a second row is found in the header's own order" with scenarios {
   log = """
     action;area;time;material;note;who;photo;rh
     rinse;A1;2026-05-04 09:00;;skycoat;A1;2026-05-04 10:00;lime
 
     """
   expect run_on(slow_limits, log, "--now '2026-05-04 12:00'")
-    == CommandResult { exit_code: 2, stderr: "patches: log.csv:2: {joined}\n" }
+    == CommandResult { exit_code: 2, stderr: "patches: log.csv:2: {lost_break}\n" }
 }
 
 test "the first row doesn't vanish into the header" with scenarios {
   expect run_on(slow_limits, "time,action,area,material,note2026-05-04 09:00,apply,A1,salt\n")
-    == CommandResult { exit_code: 2, stderr: "patches: log.csv:1: {joined}\n" }
+    == CommandResult { exit_code: 2, stderr: "patches: log.csv:1: {lost_break}\n" }
 }
 
 test "a material doesn't vanish into the ignored columns of the limits" {
   expect limits.parse(
     "material,kind,drying_time,note,who,batch\nlime,coat,1d,newwax,coat,2d"
-  ) fails bad and bad.mistakes == [sheet.Mistake { line: 2, message: joined }]
+  ) fails bad and bad.mistakes == [sheet.Mistake { line: 2, message: lost_break }]
+}
+
+test "a lost line break in the limits is refused at its line" with scenarios {
+  limits = "material,kind,drying_time,note,maker,batch\nlime,coat,1d,newwax,coat,2d\n"
+  stderr = "patches: limits.csv:2: {lost_break}\n"
+  expect run_on(limits, log_of("2026-05-04 09:00,coat,A1,lime"))
+    == CommandResult { exit_code: 2, stderr }
 }
 
 fn is_refused(log: Str) -> Bool {
   _ = work_log.parse(log, limits.parse(quick_limits)) catch bad {
-    expect bad.mistakes == [sheet.Mistake { line: 2, message: joined }]
+    expect bad.mistakes == [sheet.Mistake { line: 2, message: lost_break }]
     return true
   }
 
