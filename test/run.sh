@@ -1,19 +1,7 @@
 #!/bin/sh
-# Runs the built program, $PROGRAM, on the example. It starts in an empty folder.
+# Runs the built program on the example.
 set -eu
-example=$(dirname "$0")/../example
-
-# Runs the program with its errors in the file err, and checks its exit code.
-expect_exit() {
-  expected_code=$1
-  shift
-  code=0
-  "$PROGRAM" "$@" 2> err || code=$?
-  if [ "$code" != "$expected_code" ]; then
-    echo "$*: expected exit code $expected_code, but got $code: $(cat err)" >&2
-    exit 1
-  fi
-}
+. "$(dirname "$0")/helpers.sh"
 
 expect_exit 1 "$example/log.csv" --limits "$example/limits.csv" > out
 grep -q '^24 cells treated' out
