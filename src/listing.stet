@@ -1,6 +1,7 @@
 // Puts a work list into words.
 import io
 import printf
+import ./grid { Area }
 import ./limits { Coat }
 import ./needs { Chore, Need }
 import ./report
@@ -15,7 +16,7 @@ type Section = remove | rinse | check | coat(Coat)
 fn Section.of(need: Need) -> Section {
   match need {
     :remove(_) => :remove
-    :rinse(_) | :remove_first(_) => :rinse
+    :rinse(_) => :rinse
     :check(_) => :check
     :coat(coat, _) => :coat(coat)
   }
@@ -39,7 +40,6 @@ fn describe_chore(chore: Chore, now: GivenTime) -> Text {
 fn describe(need: Need, now: GivenTime) -> Text {
   match need {
     :remove(chore) | :rinse(chore) => describe_chore(chore, now)
-    :remove_first(_) => "    remove first"
     :check(stray) => "! removal of line {stray.line} lifts nothing"
     :coat(_, :now) => "  now"
     :coat(_, :from(dry)) => "  from {now.format(dry)}"
@@ -49,17 +49,34 @@ fn describe(need: Need, now: GivenTime) -> Text {
   }
 }
 
+fn with_cells(words: Str, outline: [Area], width: Int) -> Text {
+  cells = report.cells_text(outline.sum(area => area.cell_count()))
+  report.with_outline("{words} ({cells}): ", outline, width)
+}
+
 fn item_line(item: Item, page: Page) -> Text {
-  cells = report.cells_text(item.outline.sum(area => area.cell_count()))
-  report.with_outline("{describe(item.need, page.now)} ({cells}): ", item.outline, page.width)
+  with_cells(describe(item.need, page.now), item.outline, page.width)
+}
+
+fn blocked_line(item: Item, page: Page) -> Text {
+  with_cells("    remove first", item.blocked, page.width)
 }
 
 fn section_lines(section: Section, items: [Item], page: Page) -> List<Text> {
   claim every item in items {
-    if Section.of(item.need) == section { result.has(item_line(item, page)) }
+    if Section.of(item.need) == section {
+      result.has(item_line(item, page))
+        and if item.blocked.size > 0 { result.has(blocked_line(item, page)) }
+    }
   }
 
-  listed = items.filter(item => Section.of(item.need) == section).map(item => item_line(item, page))
+  var listed = List<Text>()
+  for item in items {
+    if Section.of(item.need) != section { continue }
+    listed.push(item_line(item, page))
+    if not item.blocked.is_empty() { listed.push(blocked_line(item, page)) }
+  }
+
   if listed.is_empty() and section is :check { return [] }
   heading: List<Text> = ["", section.title()]
   heading + if listed.is_empty() { ["  nothing"] } else { listed }

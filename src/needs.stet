@@ -15,12 +15,7 @@ pub data Stray { time: Moment, line: Int }
 // When a coat may go on.
 pub type Readiness = now | from(Second) | after_chores | no_more | untreated
 
-pub type Need =
-  | remove(Chore)
-  | rinse(Chore)
-  | remove_first(Chore)  // This rinse wouldn't count yet, since a compress is lying there.
-  | check(Stray)
-  | coat(Coat, Readiness)
+pub type Need = remove(Chore) | rinse(Chore) | check(Stray) | coat(Coat, Readiness)
 
 fn chore_for(dossier: Dossier, contact: Contact, since: Size, limit: Duration) -> Chore {
   Chore {
@@ -33,7 +28,6 @@ fn chore_for(dossier: Dossier, contact: Contact, since: Size, limit: Duration) -
 fn removals(dossier: Dossier) -> List<Chore> {
   claim every chore: Chore { result.has(chore) == owed.is_removal(chore, dossier) }
   claim (result.size > 0) == any contact in dossier.contacts { contact.removal is none }
-  claim if result.size > 0 { owed.is_removal(result[0], dossier) }
 
   var chores = List<Chore>()
   for contact in dossier.contacts {
@@ -130,24 +124,28 @@ pub fn of(dossier: Dossier, coats: [Coat], now: Second) -> List<Need> {
   claim every need: Need { result.has(need) == owed.is_need(need, dossier, coats, now) }
   claim owed.has_one_answer_each(coats, dossier, now)
 
-  to_remove = removals(dossier)
-  to_rinse = rinses(dossier)
-  blocked = if to_remove.is_empty() { [] } else { to_rinse }
-  chores = to_remove.map(chore => Need.remove(chore))
-    + to_rinse.map(chore => Need.rinse(chore))
-    + blocked.map(chore => Need.remove_first(chore))
+  chores = removals(dossier).map(chore => Need.remove(chore))
+    + rinses(dossier).map(chore => Need.rinse(chore))
     + strays(dossier).map(stray => Need.check(stray))
   prove every chore: Chore {
     chores.has(:remove(chore)) == owed.is_removal(chore, dossier)
   }
 
   prove every chore: Chore { chores.has(:rinse(chore)) == owed.is_rinse(chore, dossier) }
-  prove every chore: Chore { chores.has(:remove_first(chore)) == blocked.has(chore) }
-  prove every chore: Chore {
-    blocked.has(chore) == owed.is_need(:remove_first(chore), dossier, coats, now)
-  }
-
   prove every stray: Stray { chores.has(:check(stray)) == owed.is_check(stray, dossier) }
   has_chores = not chores.is_empty()
   chores + coats.map(coat => Need.coat(coat, readiness(dossier, coat, has_chores, now)))
+}
+
+// Returns those of one region's rinses that wouldn't count yet, since a compress is lying there.
+pub fn blocked_rinses(region_needs: [Need]) -> List<Need> {
+  claim every need: Need {
+    result.has(need)
+      == (need is :rinse(_)
+        and region_needs.has(need)
+        and any chore: Chore { region_needs.has(:remove(chore)) })
+  }
+
+  if not region_needs.any(need => need is :remove(_)) { return [] }
+  region_needs.filter(need => need is :rinse(_))
 }

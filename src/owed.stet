@@ -91,8 +91,6 @@ pub spec fn is_need(need: Need, dossier: Dossier, coats: [Coat], now: Int) -> Bo
   match need {
     :remove(chore) => is_removal(chore, dossier)
     :rinse(chore) => is_rinse(chore, dossier)
-    :remove_first(chore) => is_rinse(chore, dossier)
-      and any other: Chore { is_removal(other, dossier) }
     :check(stray) => is_check(stray, dossier)
     :coat(coat, readiness) => coats.has(coat) and is_readiness(readiness, coat, dossier, now)
   }

@@ -9,9 +9,15 @@ import ./times { Second }
 import ./work_log { Entry }
 
 // One need, and all the cells that have it.
-pub data Item { need: Need, outline: List<Area> }
+pub data Item {
+  need: Need,
+  outline: List<Area>,
+  blocked: List<Area> = [],  // The cells of a rinse where a compress has to come off first.
+}
 
 spec fn Item.has(self, cell: Cell) -> Bool { @outline.any(area => area.has(cell)) }
+
+spec fn Item.is_blocked(self, cell: Cell) -> Bool { @blocked.any(area => area.has(cell)) }
 
 spec fn lists(items: [Item], need: Need, cell: Cell) -> Bool {
   any item in items { item.need == need and item.has(cell) }
@@ -22,6 +28,14 @@ spec fn is_asked_about(cell: Cell, area: Area?) -> Bool { area?.has(cell) else t
 spec fn is_needed_at(cell: Cell, need: Need, wall: [Dossier], coats: [Coat], now: Int) -> Bool {
   any dossier in wall {
     dossier.region.has(cell) and owed.is_need(need, dossier, coats, now)
+  }
+}
+
+spec fn is_blocked_at(cell: Cell, need: Need, wall: [Dossier], coats: [Coat], now: Int) -> Bool {
+  need is :rinse(_) and any dossier in wall {
+    dossier.region.has(cell)
+      and owed.is_need(need, dossier, coats, now)
+      and any chore: Chore { owed.is_need(:remove(chore), dossier, coats, now) }
   }
 }
 
@@ -39,16 +53,21 @@ spec fn allows_coat(items: [Item], cell: Cell) -> Bool {
   }
 }
 
-fn order_in_section(need: Need) -> (Int, Int, Int) {
+// A coat's section begins with the cells that can be coated soonest.
+table rank(readiness: Readiness) -> Int {
+  :now          => 1
+  :from(_)      => 2
+  :after_chores => 3
+  :no_more      => 4
+  :untreated    => 5
+}
+
+// Work goes by its time and then by its line, and a coat's items by rank and then by time.
+fn order_in_section(need: Need) -> (Int, Int) {
   match need {
-    :remove(chore) | :rinse(chore) => (chore.deadline, chore.line, 0)
-    :remove_first(chore) => (chore.deadline, chore.line, 1)
-    :check(stray) => (stray.time.seconds(), stray.line, 0)
-    :coat(_, :now) => (0, 0, 0)
-    :coat(_, :from(dry)) => (1, dry, 0)
-    :coat(_, :after_chores) => (2, 0, 0)
-    :coat(_, :no_more) => (3, 0, 0)
-    :coat(_, :untreated) => (4, 0, 0)
+    :remove(chore) | :rinse(chore) => (chore.deadline, chore.line)
+    :check(stray) => (stray.time.seconds(), stray.line)
+    :coat(_, readiness) => (rank(readiness), if readiness is :from(dry) { dry } else { 0 })
   }
 }
 
@@ -81,6 +100,13 @@ fn treated_items(wall: [Dossier], coats: [Coat], now: Second, area: Area?) -> Li
     }
   }
 
+  claim every item in result {
+    every cell: Cell {
+      item.is_blocked(cell)
+        == (is_asked_about(cell, area) and is_blocked_at(cell, item.need, wall, coats, now))
+    }
+  }
+
   claim every item in result { item.outline.size > 0 }
   claim every need: Need { result.count(item => item.need == need) <= 1 }
   claim every dossier in wall {
@@ -91,9 +117,10 @@ fn treated_items(wall: [Dossier], coats: [Coat], now: Second, area: Area?) -> Li
     }
   }
 
-  var groups = PatchesByNeed()
+  var groups = PatchesByNeed(), blocked = PatchesByNeed()
   for at, dossier in wall {
     invariant every _, filed in groups { filed.size > 0 }
+    invariant every _, filed in blocked { filed.size > 0 }
 
     invariant every need: Need {
       every cell: Cell {
@@ -102,17 +129,33 @@ fn treated_items(wall: [Dossier], coats: [Coat], now: Second, area: Area?) -> Li
       }
     }
 
+    invariant every need: Need {
+      every cell: Cell {
+        is_filed(blocked, need, cell)
+          == (is_asked_about(cell, area) and is_blocked_at(cell, need, wall[..at], coats, now))
+      }
+    }
+
     patches = dossier.region.patches_in(area)
     if not patches.is_empty() {
-      file_patches(edit groups, needs.of(dossier, coats, now), patches)
+      region_needs = needs.of(dossier, coats, now)
+      file_patches(edit groups, region_needs, patches)
+      file_patches(edit blocked, needs.blocked_rinses(region_needs), patches)
     }
   }
 
-  groups.map((need, patches) => Item { need, outline: regions.outline_of(patches) })
+  groups.map((need, patches) => Item {
+    need,
+    outline: regions.outline_of(patches),
+    blocked: if blocked.get(need) is some(covered) { regions.outline_of(covered) } else { [] },
+  })
 }
 
 fn untreated_items(entries: [Entry], coats: [Coat], area: Area) -> List<Item> {
-  claim every item in result { item.need is :coat(_, :untreated) and item.outline.size > 0 }
+  claim every item in result {
+    item.need is :coat(_, :untreated) and item.outline.size > 0 and item.blocked.size == 0
+  }
+
   claim every coat in coats {
     every cell: Cell {
       lists(result, :coat(coat, :untreated), cell) == is_untreated(cell, entries, area)
@@ -137,11 +180,16 @@ spec fn has_one_region_per_cell(wall: [Dossier]) -> Bool {
 }
 
 // A cell's rinse and its removal are needs of the same region.
-proof fn rinse_meets_removal(chore: Chore, cell: Cell, wall: [Dossier], coats: [Coat], now: Int) {
+proof fn rinse_meets_removal(wall: [Dossier], coats: [Coat], now: Int) {
   require has_one_region_per_cell(wall)
-  claim is_needed_at(cell, :remove_first(chore), wall, coats, now)
-    == (is_needed_at(cell, :rinse(chore), wall, coats, now)
-      and any other: Chore { is_needed_at(cell, :remove(other), wall, coats, now) })
+  claim every need: Need {
+    every cell: Cell {
+      is_blocked_at(cell, need, wall, coats, now)
+        == (need is :rinse(_)
+          and is_needed_at(cell, need, wall, coats, now)
+          and any chore: Chore { is_needed_at(cell, :remove(chore), wall, coats, now) })
+    }
+  }
 }
 
 // Lists what these entries leave to be done in one area, or else on the whole wall.
@@ -192,12 +240,13 @@ pub fn draw_up(entries: [Entry], coats: [Coat], now: Second, area: Area?) -> Lis
     }
   }
 
-  // "Remove first" has just those cells of its rinse that are also under Remove.
-  claim every chore: Chore {
+  // A rinse is blocked at just those of its cells that are also under Remove.
+  claim every item in result {
     every cell: Cell {
-      lists(result, :remove_first(chore), cell)
-        == (lists(result, :rinse(chore), cell)
-          and any other: Chore { lists(result, :remove(other), cell) })
+      item.is_blocked(cell)
+        == (item.need is :rinse(_)
+          and item.has(cell)
+          and any chore: Chore { lists(result, :remove(chore), cell) })
     }
   }
 
@@ -226,15 +275,6 @@ pub fn draw_up(entries: [Entry], coats: [Coat], now: Second, area: Area?) -> Lis
   var items = treated_items(dossiers, coats, now, area)
   if area is some(bounds) { items += untreated_items(entries, coats, bounds) }
   items.sort_by(item => order_in_section(item.need))
-  prove every chore: Chore {
-    every cell: Cell {
-      is_needed_at(cell, :remove_first(chore), dossiers, coats, now)
-        == (is_needed_at(cell, :rinse(chore), dossiers, coats, now)
-          and any other: Chore { is_needed_at(cell, :remove(other), dossiers, coats, now) })
-    }
-  } by {
-    rinse_meets_removal(chore, cell, dossiers, coats, now)
-  }
-
+  proof rinse_meets_removal(dossiers, coats, now)
   items
 }
