@@ -43,7 +43,7 @@ fn describe(need: Need, now: GivenTime) -> Text {
     :check(stray) => "! removal of line {stray.line} lifts nothing"
     :coat(_, :now) => "  now"
     :coat(_, :from(dry)) => "  from {now.format(dry)}"
-    :coat(_, :after_chores) => "  after the work above"
+    :coat(_, :after_work) => "  after the work above"
     :coat(_, :no_more) => "  no more"
     :coat(_, :untreated) => "  untreated"
   }
@@ -77,7 +77,6 @@ fn section_lines(section: Section, items: [Item], page: Page) -> List<Text> {
     if not item.blocked.is_empty() { listed.push(blocked_line(item, page)) }
   }
 
-  if listed.is_empty() and section is :check { return [] }
   heading: List<Text> = ["", section.title()]
   heading + if listed.is_empty() { ["  nothing"] } else { listed }
 }
@@ -94,18 +93,22 @@ fn headline(page: Page) -> Text {
   "At {page.now.format(page.now.moment.seconds())}. Later lines left out: {page.left_out}."
 }
 
-fn sections(coats: [Coat]) -> List<Section> {
-  claim result.has(:remove) and result.has(:rinse) and result.has(:check)
+// Check is for mistakes in the log, so it's the one section that's there only if it has items.
+fn sections(items: [Item], coats: [Coat]) -> List<Section> {
+  claim result.has(:remove) and result.has(:rinse)
+  claim result.has(:check) == items.any(item => item.need is :check(_))
   claim every coat in coats { result.has(:coat(coat)) }
 
-  [Section.remove, Section.rinse, Section.check] + coats.map(coat => Section.coat(coat))
+  var work: List<Section> = [:remove, :rinse]
+  if items.any(item => item.need is :check(_)) { work.push(:check) }
+  work + coats.map(coat => Section.coat(coat))
 }
 
 pub fn print(items: [Item], coats: [Coat], page: Page) {
   claim if succeeds {
-    every section in sections(coats) { print_section(section, items, page) returned _ }
+    every section in sections(items, coats) { print_section(section, items, page) returned _ }
   }
 
   report.print_lines([headline(page)])
-  for section in sections(coats) { print_section(section, items, page) }
+  for section in sections(items, coats) { print_section(section, items, page) }
 }

@@ -175,7 +175,7 @@ fn list_work(entries: [Entry], coats: [Coat], written_now: Str, options: Options
   items = work_list.draw_up(done, coats, now.moment.seconds(), options.at)
   page = Page { now, left_out: entries.size - done.size, width: options.width }
   listing.print(items, coats, page)
-  if items.any(item => item.need is :remove(_) | :rinse(_) | :check(_)) { :flagged } else { :clear }
+  if items.any(item => item.need.is_work()) { :flagged } else { :clear }
 }
 
 fn run(options: Options) -> Outcome {

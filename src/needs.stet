@@ -6,16 +6,24 @@ import ./owed
 import ./survey { Dossier }
 import ./times { Second }
 
-// Work that has to be done on the compress of one line of the log.
+// The removal or the rinse of the compress on one line of the log.
 pub data Chore { deadline: Second, line: Int, material: Text }
 
 // A removal that lifts nothing anywhere in its area, so that someone has to check the log.
 pub data Stray { time: Moment, line: Int }
 
 // When a coat may go on.
-pub type Readiness = now | from(Second) | after_chores | no_more | untreated
+pub type Readiness = now | from(Second) | after_work | no_more | untreated
 
 pub type Need = remove(Chore) | rinse(Chore) | check(Stray) | coat(Coat, Readiness)
+
+// A coat is only ever allowed, but any other need is work that someone has to do.
+pub fn Need.is_work(self) -> Bool {
+  match self {
+    :remove(_) | :rinse(_) | :check(_) => true
+    :coat(_, _) => false
+  }
+}
 
 fn chore_for(dossier: Dossier, contact: Contact, since: Size, limit: Duration) -> Chore {
   Chore {
@@ -108,14 +116,14 @@ fn has_had_enough(dossier: Dossier, coat: Coat) -> Bool {
   dossier.history.count(entry => entry.action == :coat(coat)) >= coat.max_applications
 }
 
-fn readiness(dossier: Dossier, coat: Coat, has_chores: Bool, now: Second) -> Readiness {
-  proved require dossier.is_judged(), has_chores == owed.has_chores(dossier)
+fn readiness(dossier: Dossier, coat: Coat, has_work_due: Bool, now: Second) -> Readiness {
+  proved require dossier.is_judged(), has_work_due == owed.has_work_due(dossier)
   claim every other: Readiness {
     owed.is_readiness(other, coat, dossier, now) == (other == result)
   }
 
   if has_had_enough(dossier, coat) { return :no_more }
-  if has_chores { return :after_chores }
+  if has_work_due { return :after_work }
   if dry_from(dossier) is some(dry) and dry > now { :from(dry) } else { :now }
 }
 
@@ -124,17 +132,15 @@ pub fn of(dossier: Dossier, coats: [Coat], now: Second) -> List<Need> {
   claim every need: Need { result.has(need) == owed.is_need(need, dossier, coats, now) }
   claim owed.has_one_answer_each(coats, dossier, now)
 
-  chores = removals(dossier).map(chore => Need.remove(chore))
+  work = removals(dossier).map(chore => Need.remove(chore))
     + rinses(dossier).map(chore => Need.rinse(chore))
     + strays(dossier).map(stray => Need.check(stray))
-  prove every chore: Chore {
-    chores.has(:remove(chore)) == owed.is_removal(chore, dossier)
-  }
+  prove every chore: Chore { work.has(:remove(chore)) == owed.is_removal(chore, dossier) }
 
-  prove every chore: Chore { chores.has(:rinse(chore)) == owed.is_rinse(chore, dossier) }
-  prove every stray: Stray { chores.has(:check(stray)) == owed.is_check(stray, dossier) }
-  has_chores = not chores.is_empty()
-  chores + coats.map(coat => Need.coat(coat, readiness(dossier, coat, has_chores, now)))
+  prove every chore: Chore { work.has(:rinse(chore)) == owed.is_rinse(chore, dossier) }
+  prove every stray: Stray { work.has(:check(stray)) == owed.is_check(stray, dossier) }
+  has_work_due = not work.is_empty()
+  work + coats.map(coat => Need.coat(coat, readiness(dossier, coat, has_work_due, now)))
 }
 
 // Returns those of one region's rinses that wouldn't count yet, since a compress is lying there.

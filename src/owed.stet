@@ -58,7 +58,7 @@ pub spec fn is_check(stray: Stray, dossier: Dossier) -> Bool {
   }
 }
 
-pub spec fn has_chores(dossier: Dossier) -> Bool {
+pub spec fn has_work_due(dossier: Dossier) -> Bool {
   any contact in dossier.contacts { contact.removal is none or awaits_rinse(contact, dossier) }
     or any finding in dossier.findings { finding.problem is :stray_removal }
 }
@@ -75,10 +75,10 @@ pub spec fn is_dry_at(second: Int, dossier: Dossier) -> Bool {
 
 pub spec fn is_readiness(readiness: Readiness, coat: Coat, dossier: Dossier, now: Int) -> Bool {
   is_used_up = dossier.history.count(entry => entry.action == :coat(coat)) >= coat.max_applications
-  is_free = not is_used_up and not has_chores(dossier)
+  is_free = not is_used_up and not has_work_due(dossier)
   match readiness {
     :no_more => is_used_up
-    :after_chores => not is_used_up and has_chores(dossier)
+    :after_work => not is_used_up and has_work_due(dossier)
     :from(dry) =>
       is_free and dry > now and is_dry_at(dry, dossier) and not is_dry_at(dry - 1, dossier)
     :now => is_free and is_dry_at(now, dossier)

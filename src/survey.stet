@@ -34,7 +34,7 @@ spec fn Dossier.runs_forward(self) -> Bool {
 }
 
 // The removal on this line of the log ends a contact in some region.
-pub spec fn lifts_anything(line: Int, wall: [Dossier]) -> Bool {
+spec fn lifts_anything(line: Int, wall: [Dossier]) -> Bool {
   any dossier in wall {
     any contact in dossier.contacts {
       contact.removal is some(removal) and dossier.history.get(removal.step)?.line == line
@@ -42,22 +42,20 @@ pub spec fn lifts_anything(line: Int, wall: [Dossier]) -> Bool {
   }
 }
 
-spec fn Dossier.is_stray(self, step: Int, wall: [Dossier]) -> Bool {
-  @history.get(step) is some(entry)
-    and entry.action is :remove(_)
-    and not lifts_anything(entry.line, wall)
+pub spec fn is_stray(entry: Entry, wall: [Dossier]) -> Bool {
+  entry.action is :remove(_) and not lifts_anything(entry.line, wall)
 }
 
 spec fn Dossier.flags_strays(self, wall: [Dossier]) -> Bool {
-  every step in 0..@history.size {
-    if @is_stray(step, wall) { @findings.has(Finding { step, problem: :stray_removal }) }
+  every step, entry in @history {
+    if is_stray(entry, wall) { @findings.has(Finding { step, problem: :stray_removal }) }
   }
 }
 
 spec fn Dossier.is_truthful(self, wall: [Dossier]) -> Bool {
   every finding in @findings {
     if finding.problem is :stray_removal {
-      @is_stray(finding.step, wall)
+      @history.get(finding.step) is some(entry) and is_stray(entry, wall)
     } else {
       grounds.shows(finding.problem, finding.step, @history, @contacts)
     }

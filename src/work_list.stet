@@ -43,10 +43,6 @@ spec fn is_untreated(cell: Cell, entries: [Entry], area: Area?) -> Bool {
   area is some(bounds) and bounds.has(cell) and not entries.any(entry => entry.area.has(cell))
 }
 
-spec fn is_stray(entry: Entry, wall: [Dossier]) -> Bool {
-  entry.action is :remove(_) and not survey.lifts_anything(entry.line, wall)
-}
-
 spec fn allows_coat(items: [Item], cell: Cell) -> Bool {
   any item in items {
     item.need is :coat(_, :now | :from(_) | :untreated) and item.has(cell)
@@ -55,11 +51,11 @@ spec fn allows_coat(items: [Item], cell: Cell) -> Bool {
 
 // A coat's section begins with the cells that can be coated soonest.
 table rank(readiness: Readiness) -> Int {
-  :now          => 1
-  :from(_)      => 2
-  :after_chores => 3
-  :no_more      => 4
-  :untreated    => 5
+  :now        => 1
+  :from(_)    => 2
+  :after_work => 3
+  :no_more    => 4
+  :untreated  => 5
 }
 
 // Work goes by its time and then by its line, and a coat's items by rank and then by time.
@@ -255,7 +251,7 @@ pub fn draw_up(entries: [Entry], coats: [Coat], now: Second, area: Area?) -> Lis
     every cell: Cell {
       lists(result, :check(stray), cell)
         == (is_asked_about(cell, area) and any entry in entries {
-          is_stray(entry, wall)
+          survey.is_stray(entry, wall)
             and entry.area.has(cell)
             and entry.time == stray.time
             and entry.line == stray.line
@@ -267,7 +263,7 @@ pub fn draw_up(entries: [Entry], coats: [Coat], now: Second, area: Area?) -> Lis
   // wet. So no coat is allowed on any cell that it reached.
   claim last survey.examine returned wall and every entry in entries {
     every cell: Cell {
-      if is_stray(entry, wall) and entry.area.has(cell) { not allows_coat(result, cell) }
+      if survey.is_stray(entry, wall) and entry.area.has(cell) { not allows_coat(result, cell) }
     }
   }
 

@@ -86,8 +86,8 @@ fn modeled_list(log: [Work], tick: Tick, place: Area?) -> CommandResult {
     stdout += section("Coat with {coat.material}", spots, spot => [coat_label(spot, coat, now)])
   }
 
-  has_chores = spots.any(((_, spot)) => has_work(spot))
-  CommandResult { exit_code: if has_chores { 1 } else { 0 }, stdout }
+  has_work_due = spots.any(((_, spot)) => has_work(spot))
+  CommandResult { exit_code: if has_work_due { 1 } else { 0 }, stdout }
 }
 
 fn expect_as_modeled(log: [Work], tick: Tick, place: Area?) {
