@@ -81,7 +81,7 @@ test "a removal that lifts nothing doesn't wet the wall" {
 test "the slowest is named even if it dries after the last date that can be held" {
   lab = limits.parse("material,kind,drying_time\na,coat,8000000d\nb,coat,9000000d\nwater,rinse,1h")
   rows = ["coat,A1,a", "coat,A1,b", "rinse,A1"].map(row => "2026-05-04 09:00,{row}")
-  history = work_log.parse(helpers.log_of(rows.join("\n")), lab)
+  history = work_log.parse(helpers.log_of(rows.join("\n")), lab).entries
   expect judge(history, []).last()?.problem
     == :too_soon(1, Breach { actual: 0s, limit: 24h * 9_000_000 })
 }

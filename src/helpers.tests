@@ -73,7 +73,7 @@ pub fn log_of(rows: Str) -> Text { "time,action,area,material,note\n{rows}" }
 
 // Reads some rows by `quick_limits`.
 pub fn entries_of(rows: Str) -> List<Entry> {
-  work_log.parse(log_of(rows), limits.parse(quick_limits))
+  work_log.parse(log_of(rows), limits.parse(quick_limits)).entries
 }
 
 // Reads one day's rows, such as "09:00,apply,A1,salt", by `quick_limits`. The first is on line 2.
@@ -111,4 +111,10 @@ pub fn read_map(lines: [Text]) -> List<Tile> {
 
 pub fn multiline_warning(file: Str, lines: Str) -> Text {
   "patches: {file}: a quoted cell runs on from {lines}, so check that it hides no row\n"
+}
+
+// Says what's wrong with some rows of a log.
+pub fn mistakes_in(rows: Str) -> List<Text> {
+  _ = entries_of(rows) catch bad { return bad.mistakes.map(mistake => mistake.message) }
+  []
 }

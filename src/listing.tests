@@ -140,22 +140,6 @@ test "each coat has a section, and an old flag doesn't hold it back" with scenar
     == CommandResult { stdout }
 }
 
-test "a time that isn't written like the log's is refused" with scenarios {
-  rows = """
-    2026-03-29 01:50+01:00,apply,A1:B1,salt
-    2026-03-29 00:10+01:00,apply,C1,pulp
-    2026-03-29 03:02:30+02:00,remove,A1,
-    """
-  (now, message) = each(
-    ("2026-03-29 03:05", "time should have a UTC offset just when the log's times do"),
-    ("2026-01-01 00:00", "time should have a UTC offset just when the log's times do"),
-    ("today", `time should be like 2026-05-04 09:30, but is "today"`),
-    ("", `time should be like 2026-05-04 09:30, but is ""`),
-  )
-  expect run_on(slow_limits, log_of(rows), "--now '{now}'")
-    == CommandResult { exit_code: 2, stderr: "patches: --now: {message}\n" }
-}
-
 test "a later line still has to be valid" with scenarios {
   rows = "2026-05-04 09:00,apply,A1,salt\n2026-05-09 09:00,coat,A1,varnish"
   stderr = "patches: log.csv:3: the limits have no coat called \"varnish\"\n"

@@ -155,7 +155,7 @@ test "in any layout, whole files are read, and one that lacks a line break is re
     layout.lines(["material", "kind", "drying_time", "max_contact", "rinse_within"], materials)
   lab = limits.parse(shelf.join("\n"))
   log = layout.lines(["time", "action", "area", "material"], work)
-  expect work_log.parse(log.join("\n"), lab).size == work.size
+  expect work_log.parse(log.join("\n"), lab).entries.size == work.size
 
   for text in with_a_break_lost(log) { expect work_log.parse(text, lab) fails BadSheet { .. } }
   for text in with_a_break_lost(shelf) { expect limits.parse(text) fails BadSheet { .. } }

@@ -13,9 +13,9 @@ import ./recent
 import ./report
 import ./sheet { BadSheet }
 import ./survey { Dossier }
-import ./times { GivenTime }
+import ./times { GivenTime, Offsets }
 import ./work_list
-import ./work_log { Entry }
+import ./work_log { WorkLog }
 
 type Width = Int where it >= 1
 
@@ -80,8 +80,8 @@ fn load<T: Owned>(file: cli.File, parse: fn(Str) -> T fails BadSheet) -> T {
   parsed
 }
 
-fn read_time(option: Str, written: Str, entries: [Entry]) -> GivenTime {
-  GivenTime.parse(written, entries) catch bad {
+fn read_time(option: Str, written: Str, offsets: Offsets) -> GivenTime {
+  times.parse_option(written, offsets) catch bad {
     fail BadInput { messages: ["{option}: {bad.message}"] }
   }
 }
@@ -151,13 +151,13 @@ fn present(take wall: List<Dossier>, since: GivenTime?, options: Options) -> Out
   if wall.any(dossier => dossier.is_flagged()) { :flagged } else { :clear }
 }
 
-fn list_work(entries: [Entry], coats: [Coat], written_now: Str, options: Options) -> Outcome {
-  proved require work_log.is_in_order(entries)
+fn list_work(log: WorkLog, coats: [Coat], written_now: Str, options: Options) -> Outcome {
+  proved require work_log.is_in_order(log.entries)
 
   // The list is drawn up from just the lines up to the time that was read, as it was asked for.
   claim before work_list.draw_up(done, listed_coats, second, area) {
-    last GivenTime.parse(text: written_now) returned now
-      and done == entries.filter(entry => entry.time <= now.moment)
+    last times.parse_option(text: written_now) returned now
+      and done == log.entries.filter(entry => entry.time <= now.moment)
       and second == now.moment.seconds()
       and listed_coats == coats
       and area == options.at
@@ -170,10 +170,10 @@ fn list_work(entries: [Entry], coats: [Coat], written_now: Str, options: Options
       and result.exit_code == if items.any(item => item.need is not :coat(_, _)) { 1 } else { 0 }
   }
 
-  now = read_time("--now", written_now, entries)
-  done = work_log.up_to(entries, now.moment)
+  now = read_time("--now", written_now, log.offsets)
+  done = work_log.up_to(log.entries, now.moment)
   items = work_list.draw_up(done, coats, now.moment.seconds(), options.at)
-  page = Page { now, left_out: entries.size - done.size, width: options.width }
+  page = Page { now, left_out: log.entries.size - done.size, width: options.width }
   listing.print(items, coats, page)
   if items.any(item => item.need.is_work()) { :flagged } else { :clear }
 }
@@ -186,7 +186,7 @@ fn run(options: Options) -> Outcome {
 
   // What's presented is the survey of the whole log, as it was asked for.
   claim before survey.examine(entries) {
-    options.now is not none or (last work_log.parse returned parsed and parsed == entries)
+    options.now is not none or (last work_log.parse returned parsed and parsed.entries == entries)
   }
 
   claim before present(wall, _, asked) {
@@ -195,7 +195,7 @@ fn run(options: Options) -> Outcome {
 
   claim before present(_, since, _) {
     if options.since is some(written) {
-      last GivenTime.parse(text: written) returned start and since == start
+      last times.parse_option(text: written) returned start and since == start
     } else {
       since is none
     }
@@ -204,9 +204,9 @@ fn run(options: Options) -> Outcome {
   claim if succeeds and options.now is none { last present returned outcome and outcome == result }
 
   // With --now, the work list takes the report's place.
-  claim before list_work(entries, coats, written_now, asked) {
+  claim before list_work(log, coats, written_now, asked) {
     last work_log.parse returned parsed
-      and parsed == entries
+      and parsed == log
       and last limits.parse returned lab
       and coats == lab.coats_in_order()
       and options.now == written_now
@@ -224,13 +224,13 @@ fn run(options: Options) -> Outcome {
   }
 
   lab = load(options.limits, text => limits.parse(text))
-  entries = load(options.log, text => work_log.parse(text, lab))
+  log = load(options.log, text => work_log.parse(text, lab))
   if options.now is some(written_now) {
-    return list_work(entries, lab.coats_in_order(), written_now, options)
+    return list_work(log, lab.coats_in_order(), written_now, options)
   }
 
-  since = options.since.map(written => read_time("--since", written, entries))
-  present(survey.examine(entries), since, options)
+  since = options.since.map(written => read_time("--since", written, log.offsets))
+  present(survey.examine(log.entries), since, options)
 }
 
 fn main() -> u8 {

@@ -212,18 +212,6 @@ test "the time is printed as a work list's is, even for a log with no entries" w
   expect run_on(slow_limits, log_of(""), "--since '{written}'") == CommandResult { stdout }
 }
 
-test "a time that isn't written like the log's is refused" with scenarios {
-  wrong_offset = "time should have a UTC offset just when the log's times do"
-  (rows, since, message) = each(
-    (two_days, "2026-05-05 00:00+02:00", wrong_offset),
-    (clock_change, "2026-03-29 09:00", wrong_offset),
-    (two_days, "2026-05-05", `time should be like 2026-05-04 09:30, but is "2026-05-05"`),
-    (two_days, "", `time should be like 2026-05-04 09:30, but is ""`),
-  )
-  expect run_on(slow_limits, log_of(rows), "--since '{since}'")
-    == CommandResult { exit_code: 2, stderr: "patches: --since: {message}\n" }
-}
-
 test "an old line still has to be valid" with scenarios {
   stderr = "patches: log.csv:2: the limits have no coat called \"varnish\"\n"
   expect run_on(

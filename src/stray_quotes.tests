@@ -53,7 +53,7 @@ test "a note of several lines may speak of work" {
     "time,action,area,material,note\n2026-05-04 09:00,rinse,A1,,\"{note}\"",
     "note,who,time,action,area,material\n\"{note}\nAB\",,2026-05-04 09:00,rinse,A1",
   )
-  expect work_log.parse(text, limits.parse(quick_limits)).size == 1
+  expect work_log.parse(text, limits.parse(quick_limits)).entries.size == 1
 }
 
 // What a person may type in a column of free text.
@@ -86,12 +86,12 @@ fn expect_no_line_dropped(layout: Layout, rows: [TypedRow], lab: Limits) {
     text.add("\n" + layout.line(cells, row.who.typed, row.note.typed, padding))
   }
 
-  entries = work_log.parse(text, lab) catch _ {
+  log = work_log.parse(text, lab) catch _ {
     expect rows.any(row => row.who.has_stray_quote or row.note.has_stray_quote)
     return
   }
 
-  expect entries.map(entry => (entry.line, entry.area.name()))
+  expect log.entries.map(entry => (entry.line, entry.area.name()))
     == List.filled_by(rows.size, at => (at + 2, "A{at + 1}"))
 }
 
