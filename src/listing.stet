@@ -4,7 +4,7 @@ import printf
 import ./grid { Area }
 import ./limits { Coat }
 import ./needs { Chore, Need }
-import ./report
+import ./output
 import ./times { GivenTime }
 import ./work_list { Item }
 
@@ -50,8 +50,8 @@ fn describe(need: Need, now: GivenTime) -> Text {
 }
 
 fn with_cells(words: Str, outline: [Area], width: Int) -> Text {
-  cells = report.cells_text(outline.sum(area => area.cell_count()))
-  report.with_outline("{words} ({cells}): ", outline, width)
+  cells = output.cells_text(outline.sum(area => area.cell_count()))
+  output.with_outline("{words} ({cells}): ", outline, width)
 }
 
 fn item_line(item: Item, page: Page) -> Text {
@@ -83,10 +83,10 @@ fn section_lines(section: Section, items: [Item], page: Page) -> List<Text> {
 
 fn print_section(section: Section, items: [Item], page: Page) {
   claim if succeeds {
-    io.printed() == report.page_of(section_lines(section, items, page))
+    io.printed() == output.page_of(section_lines(section, items, page))
   }
 
-  report.print_lines(section_lines(section, items, page))
+  output.print_lines(section_lines(section, items, page))
 }
 
 fn headline(page: Page) -> Text {
@@ -109,6 +109,6 @@ pub fn print(items: [Item], coats: [Coat], page: Page) {
     every section in sections(items, coats) { print_section(section, items, page) returned _ }
   }
 
-  report.print_lines([headline(page)])
+  output.print_lines([headline(page)])
   for section in sections(items, coats) { print_section(section, items, page) }
 }

@@ -4,16 +4,14 @@
 // the exit code.
 import cli
 import io
-import printf
 import ./grid { Area, Cell }
-import ./hidden_rows
+import ./input { BadInput }
 import ./limits { Coat }
 import ./listing { Page }
 import ./recent
 import ./report
-import ./sheet { BadSheet }
 import ./survey { Dossier }
-import ./times { GivenTime, Offsets }
+import ./times { GivenTime }
 import ./work_list
 import ./work_log { WorkLog }
 
@@ -52,38 +50,6 @@ table Outcome | exit_code: u8 {
   flagged     | 1
   bad_input   | 2
   lost_output | 3
-}
-
-data BadInput { messages: List<Text> }
-
-fn complain(message: Str) {
-  io.print_error("patches: {printf.replace_control_chars(message)}")
-}
-
-fn warn_of_multiline_rows(file: cli.File, text: Str) {
-  lines = hidden_rows.multiline_rows(text)
-  if lines.is_empty() { return }
-  noun = if lines.size == 1 { "line" } else { "lines" }
-  where_from = "{noun} {lines.map(line => "{line}").join(", ")}"
-  complain("{file.text()}: a quoted cell runs on from {where_from}, so check that it hides no row")
-}
-
-fn load<T: Owned>(file: cli.File, parse: fn(Str) -> T fails BadSheet) -> T {
-  text = io.read_text(file.path()) catch e { fail BadInput { messages: ["{e.unquoted()}"] } }
-  parsed = parse(text) catch bad {
-    fail BadInput {
-      messages: bad.mistakes.map(mistake => "{file.text()}:{mistake.line}: {mistake.message}"),
-    }
-  }
-
-  warn_of_multiline_rows(file, text)
-  parsed
-}
-
-fn read_time(option: Str, written: Str, offsets: Offsets) -> GivenTime {
-  times.parse_option(written, offsets) catch bad {
-    fail BadInput { messages: ["{option}: {bad.message}"] }
-  }
 }
 
 // The region has a cell in the part of the wall that was asked about.
@@ -170,7 +136,7 @@ fn list_work(log: WorkLog, coats: [Coat], written_now: Str, options: Options) ->
       and result.exit_code == if items.any(item => item.need is not :coat(_, _)) { 1 } else { 0 }
   }
 
-  now = read_time("--now", written_now, log.offsets)
+  now = input.read_time("--now", written_now, log.offsets)
   done = work_log.up_to(log.entries, now.moment)
   items = work_list.draw_up(done, coats, now.moment.seconds(), options.at)
   page = Page { now, left_out: log.entries.size - done.size, width: options.width }
@@ -223,13 +189,13 @@ fn run(options: Options) -> Outcome {
     fails BadInput and present never called and list_work never called
   }
 
-  lab = load(options.limits, text => limits.parse(text))
-  log = load(options.log, text => work_log.parse(text, lab))
+  lab = input.load(options.limits, text => limits.parse(text))
+  log = input.load(options.log, text => work_log.parse(text, lab))
   if options.now is some(written_now) {
     return list_work(log, lab.coats_in_order(), written_now, options)
   }
 
-  since = options.since.map(written => read_time("--since", written, log.offsets))
+  since = options.since.map(written => input.read_time("--since", written, log.offsets))
   present(survey.examine(log.entries), since, options)
 }
 
@@ -244,11 +210,11 @@ fn main() -> u8 {
   outcome = run(options) catch failure {
     match failure {
       BadInput(bad) => {
-        for message in bad.messages { complain(message) }
+        for message in bad.messages { input.complain(message) }
         :bad_input
       }
       io.Error(error) => {
-        complain("the report is incomplete: {error}")
+        input.complain("the report is incomplete: {error}")
         :lost_output
       }
     }

@@ -1,9 +1,8 @@
 // Lays out the report. It's printed a region at a time, since it can be much larger than the log.
 import io
-import unicode
-import unicode/wrapping
 import ./grid { Area }
 import ./histories { Flag }
+import ./output
 import ./recent
 import ./survey { Dossier }
 import ./times { GivenTime }
@@ -14,17 +13,6 @@ pub data Layout { width: Int, shows_all: Bool, since: Moment? }
 
 // The regions that have one kind of flag.
 data Tally { flag: Flag, numbers: List<Int> = [], cell_count: i128 = 0 }
-
-// Wraps `text` into a column on the right of its heading.
-fn hanging(heading: Str, text: Str, width: Int) -> Text {
-  indent = unicode.display_width(heading)
-  rows = wrapping.at_spaces(text, F64(width - indent), word => F64(word.size))
-  heading + rows.join("\n" + " ".repeat(indent))
-}
-
-pub fn cells_text(count: i128) -> Text {
-  if count == 1 { "1 cell" } else { "{count} cells" }
-}
 
 fn Tally.of(flag: Flag, dossiers: [Dossier]) -> Tally {
   claim result.flag == flag
@@ -47,11 +35,15 @@ fn Tally.of(flag: Flag, dossiers: [Dossier]) -> Tally {
 fn Tally.line(self, width: Int) -> Text {
   noun = if @numbers.size == 1 { "region" } else { "regions" }
   numbers = @numbers.map(number => "{number}").join(", ")
-  hanging("  {@flag.title.pad_end(15)}", "{cells_text(@cell_count)} in {noun} {numbers}", width)
+  output.hanging(
+    "  {@flag.title.pad_end(15)}",
+    "{output.cells_text(@cell_count)} in {noun} {numbers}",
+    width,
+  )
 }
 
 fn headline(dossiers: [Dossier]) -> Text {
-  cells = cells_text(dossiers.sum(dossier => dossier.region.cell_count()))
+  cells = output.cells_text(dossiers.sum(dossier => dossier.region.cell_count()))
   flagged_count = dossiers.count(dossier => dossier.is_flagged())
   "{cells} treated, in {dossiers.size.with_noun("region")}, "
     + "with {flagged_count.with_commas()} flagged."
@@ -102,13 +94,9 @@ fn print_map(dossiers: [Dossier], width: Int) {
   })
 }
 
-pub fn with_outline(title: Str, outline: [Area], width: Int) -> Text {
-  hanging(title, outline.map(area => area.name()).join(", "), width)
-}
-
 fn region_heading(dossier: Dossier, width: Int) -> Text {
-  title = "Region {dossier.label()} ({cells_text(dossier.region.cell_count())}): "
-  with_outline(title, dossier.region.outline(), width)
+  title = "Region {dossier.label()} ({output.cells_text(dossier.region.cell_count())}): "
+  output.with_outline(title, dossier.region.outline(), width)
 }
 
 fn region_lines(dossier: Dossier, width: Int) -> List<Text> {
@@ -120,29 +108,21 @@ fn region_lines(dossier: Dossier, width: Int) -> List<Text> {
   lines
 }
 
-pub spec fn page_of(lines: [Text]) -> [u8] { lines.flat_map(line => "{line}\n".bytes) }
-
-pub fn print_lines(lines: [Text]) {
-  claim if succeeds { io.printed() == page_of(lines) }
-
-  io.with_stdout(add => for line in lines { add("{line}\n") })
-}
-
 fn print_summary(dossiers: [Dossier], width: Int) {
-  claim if succeeds { io.printed() == page_of(summary(dossiers, width)) }
+  claim if succeeds { io.printed() == output.page_of(summary(dossiers, width)) }
 
-  print_lines(summary(dossiers, width))
+  output.print_lines(summary(dossiers, width))
 }
 
 fn print_region(dossier: Dossier, width: Int) {
-  claim if succeeds { io.printed() == page_of(region_lines(dossier, width)) }
+  claim if succeeds { io.printed() == output.page_of(region_lines(dossier, width)) }
 
-  print_lines(region_lines(dossier, width))
+  output.print_lines(region_lines(dossier, width))
 }
 
 pub fn print_since(since: GivenTime, left_out: Int) {
   start = since.format(since.moment.seconds())
-  print_lines(["Since {start}. Flagged regions left out: {left_out}."])
+  output.print_lines(["Since {start}. Flagged regions left out: {left_out}."])
 }
 
 fn Layout.shows(self, dossier: Dossier) -> Bool {
@@ -162,10 +142,10 @@ pub fn print_wall(dossiers: [Dossier], layout: Layout) {
 // Prints the histories of the regions that reach into one area, whether or not they're flagged.
 pub fn print_area(reaching: [Dossier], area: Area, width: Int) {
   if reaching.is_empty() {
-    print_lines(["No treatment is recorded in {area.name()}."])
+    output.print_lines(["No treatment is recorded in {area.name()}."])
     return
   }
 
-  print_lines(["{area.name()} is reached by {reaching.size.with_noun("region")}."])
+  output.print_lines(["{area.name()} is reached by {reaching.size.with_noun("region")}."])
   for dossier in reaching { print_region(dossier, width) }
 }
