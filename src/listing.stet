@@ -1,4 +1,4 @@
-// Puts a work list into words.
+// Has a work list drawn up, and puts it into words.
 import io
 import printf
 import ./grid { Area }
@@ -7,9 +7,10 @@ import ./needs { Chore, Need }
 import ./output
 import ./times { GivenTime }
 import ./work_list { Item }
+import ./work_log { Entry }
 
 // What a list is printed with, apart from its items.
-pub data Page { now: GivenTime, left_out: Int, width: Int }
+data Page { now: GivenTime, left_out: Int, width: Int }
 
 type Section = remove | rinse | check | coat(Coat)
 
@@ -104,11 +105,36 @@ fn sections(items: [Item], coats: [Coat]) -> List<Section> {
   work + coats.map(coat => Section.coat(coat))
 }
 
-pub fn print(items: [Item], coats: [Coat], page: Page) {
+fn print_items(items: [Item], coats: [Coat], page: Page) {
   claim if succeeds {
     every section in sections(items, coats) { print_section(section, items, page) returned _ }
   }
 
   output.print_lines([headline(page)])
   for section in sections(items, coats) { print_section(section, items, page) }
+}
+
+// Returns true if the list has anything to remove, rinse or check.
+pub fn print(entries: [Entry], coats: [Coat], now: GivenTime, area: Area?, width: Int) -> Bool {
+  proved require work_log.is_in_order(entries)
+
+  // The list is drawn up from just the lines up to that time, as it was asked for.
+  claim before work_list.draw_up(done, listed_coats, second, listed_area) {
+    done == entries.filter(entry => entry.time <= now.moment)
+      and second == now.moment.seconds()
+      and listed_coats == coats
+      and listed_area == area
+  }
+
+  // It's printed, and the result goes by its items.
+  claim if succeeds {
+    last work_list.draw_up returned items
+      and print_items(items: items, coats: coats) returned _
+      and result == items.any(item => item.need is not :coat(_, _))
+  }
+
+  done = work_log.up_to(entries, now.moment)
+  items = work_list.draw_up(done, coats, now.moment.seconds(), area)
+  print_items(items, coats, Page { now, left_out: entries.size - done.size, width })
+  items.any(item => item.need.is_work())
 }

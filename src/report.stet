@@ -3,13 +3,10 @@ import io
 import ./grid { Area }
 import ./histories { Flag }
 import ./output
-import ./recent
+import ./selections { Selection }
 import ./survey { Dossier }
 import ./times { GivenTime }
 import ./wall_map { Tile }
-
-// With `since`, `shows_all` goes for just the recent regions.
-pub data Layout { width: Int, shows_all: Bool, since: Moment? }
 
 // The regions that have one kind of flag.
 data Tally { flag: Flag, numbers: List<Int> = [], cell_count: i128 = 0 }
@@ -120,32 +117,56 @@ fn print_region(dossier: Dossier, width: Int) {
   output.print_lines(region_lines(dossier, width))
 }
 
-pub fn print_since(since: GivenTime, left_out: Int) {
+fn print_since(since: GivenTime, left_out: Int) {
   start = since.format(since.moment.seconds())
   output.print_lines(["Since {start}. Flagged regions left out: {left_out}."])
 }
 
-fn Layout.shows(self, dossier: Dossier) -> Bool {
-  if dossier.is_flagged() { return true }
-  since = @since else return @shows_all
-  @shows_all and recent.is_recent(dossier, since)
+fn area_headline(area: Area, region_count: Int) -> Text {
+  if region_count == 0 { return "No treatment is recorded in {area.name()}." }
+  "{area.name()} is reached by {region_count.with_noun("region")}."
 }
 
-pub fn print_wall(dossiers: [Dossier], layout: Layout) {
-  print_summary(dossiers, layout.width)
-  print_map(dossiers, layout.width)
-  for dossier in dossiers {
-    if layout.shows(dossier) { print_region(dossier, layout.width) }
-  }
-}
-
-// Prints the histories of the regions that reach into one area, whether or not they're flagged.
-pub fn print_area(reaching: [Dossier], area: Area, width: Int) {
-  if reaching.is_empty() {
-    output.print_lines(["No treatment is recorded in {area.name()}."])
-    return
+// Returns true if anything in the report is flagged.
+pub fn print(take wall: List<Dossier>, selection: Selection, width: Int) -> Bool {
+  claim if succeeds {
+    result == any dossier in old wall { selections.has_finding(dossier, selection.focus) }
   }
 
-  output.print_lines(["{area.name()} is reached by {reaching.size.with_noun("region")}."])
-  for dossier in reaching { print_region(dossier, width) }
+  // The summary is printed, and so is the history of each region that should have one.
+  claim if succeeds and selection.focus is :whole_wall {
+    print_summary(dossiers: old wall) returned _
+  }
+
+  claim if succeeds {
+    every dossier in old wall {
+      if selections.needs_history(dossier, selection) { print_region(dossier: dossier) returned _ }
+    }
+  }
+
+  // With --since, the summary is without the old flags, and their regions are counted.
+  claim if selection.focus is not :since(_) { print_since never called }
+  claim if succeeds and selection.focus is :since(start) {
+    print_since(start, selections.left_out_of(old wall, start.moment)) returned _
+      and print_summary(
+        dossiers: (old wall).map(dossier => selections.as_reported(dossier, start.moment))
+      ) returned _
+  }
+
+  if selection.focus is :since(start) {
+    print_since(start, selections.drop_old_flags(edit wall, start.moment))
+  }
+
+  if selection.focus is :at(area) {
+    output.print_lines([
+      area_headline(area, wall.count(dossier => selection.gets_history(dossier))),
+    ])
+  } else {
+    print_summary(wall, width)
+    print_map(wall, width)
+  }
+
+  wall.retain(dossier => selection.gets_history(dossier))
+  for dossier in wall { print_region(dossier, width) }
+  wall.any(dossier => dossier.is_flagged())
 }

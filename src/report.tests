@@ -24,23 +24,6 @@ test "flagged regions are reported, and the others on request" with scenarios {
     .contains("\nRegion 1 (2 cells): A1:B1\n")
 }
 
-test "one place can be looked up, and the exit code is about that place" with scenarios {
-  stdout = """
-    B1 is reached by 1 region.
-
-    Region 1 (2 cells): A1:B1
-      line 2  2026-05-04 09:00  apply salt [halo, left]
-      line 3  2026-05-04 09:15  remove salt of line 2 after 15m
-      line 4  2026-05-04 09:20  rinse with water
-
-    """
-  expect run_on(quick_limits, log_of(partial_removal), "--at b1") == CommandResult { stdout }
-  expect run_on(quick_limits, log_of(partial_removal), "--at B1:F9").exit_code == 1
-  expect run_on(quick_limits, log_of(partial_removal), "--at D1")
-    == CommandResult { stdout: "No treatment is recorded in D1.\n" }
-  expect run_on(quick_limits, log_of(partial_removal), "--at halo").exit_code == 2
-}
-
 test "an empty log has nothing to flag" with scenarios {
   expect run_on(quick_limits, log_of(""))
     == CommandResult { stdout: "0 cells treated, in 0 regions, with 0 flagged.\n" }
@@ -166,9 +149,4 @@ test "a large wall is drawn in runs, and its cells are counted without commas" w
 
     """
   expect run_on(slow_limits, log_of(rows)) == CommandResult { exit_code: 1, stdout }
-}
-
-test "a place with no treatment is named from its top left corner" with scenarios {
-  expect run_on(slow_limits, log_of("2026-05-04 09:00,apply,A1:C1,salt"), "--at e2:d1")
-    == CommandResult { stdout: "No treatment is recorded in D1:E2.\n" }
 }

@@ -1,7 +1,7 @@
-// Whole reports on the recent work, as the command prints them.
+// Whole reports with --since or --at, as the command prints them.
 import server/scenarios { CommandResult }
 import ./command { run_on }
-import ./helpers { log_of, slow_limits }
+import ./helpers { log_of, partial_removal, quick_limits, slow_limits }
 
 const two_days = """
   2026-05-04 09:00,apply,A1:C2,salt
@@ -228,6 +228,28 @@ test "--since is refused with --now or --at" with scenarios {
   expect ran.stderr.contains("--since can't be used with {option}")
 }
 
-test "the help gives the option" with scenarios {
+test "the help gives --since" with scenarios {
   expect run_on(slow_limits, log_of(""), "--help").stdout.contains("--since TIME")
+}
+
+test "one place can be looked up, and the exit code is about that place" with scenarios {
+  stdout = """
+    B1 is reached by 1 region.
+
+    Region 1 (2 cells): A1:B1
+      line 2  2026-05-04 09:00  apply salt [halo, left]
+      line 3  2026-05-04 09:15  remove salt of line 2 after 15m
+      line 4  2026-05-04 09:20  rinse with water
+
+    """
+  expect run_on(quick_limits, log_of(partial_removal), "--at b1") == CommandResult { stdout }
+  expect run_on(quick_limits, log_of(partial_removal), "--at B1:F9").exit_code == 1
+  expect run_on(quick_limits, log_of(partial_removal), "--at D1")
+    == CommandResult { stdout: "No treatment is recorded in D1.\n" }
+  expect run_on(quick_limits, log_of(partial_removal), "--at halo").exit_code == 2
+}
+
+test "a place with no treatment is named from its top left corner" with scenarios {
+  expect run_on(slow_limits, log_of("2026-05-04 09:00,apply,A1:C1,salt"), "--at e2:d1")
+    == CommandResult { stdout: "No treatment is recorded in D1:E2.\n" }
 }

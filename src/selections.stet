@@ -1,11 +1,17 @@
-// Decides what a report on just the recent work leaves out.
+// Decides what a report covers: which regions keep their flags, and which get a history.
+import ./grid { Area, Cell }
 import ./survey { Dossier }
+import ./times { GivenTime }
 
-pub spec fn has_line_since(dossier: Dossier, since: Moment) -> Bool {
+pub type Focus = whole_wall | since(GivenTime) | at(Area)
+
+pub data Selection { focus: Focus, shows_all: Bool }
+
+spec fn has_line_since(dossier: Dossier, since: Moment) -> Bool {
   any entry in dossier.history { since <= entry.time }
 }
 
-pub spec fn keeps_flags(dossier: Dossier, since: Moment) -> Bool {
+spec fn keeps_flags(dossier: Dossier, since: Moment) -> Bool {
   has_line_since(dossier, since)
     or any finding in dossier.findings { finding.problem is :not_removed }
 }
@@ -18,7 +24,28 @@ pub spec fn left_out_of(wall: [Dossier], since: Moment) -> Int {
   wall.count(dossier => dossier.findings.size > 0 and not keeps_flags(dossier, since))
 }
 
-pub fn is_recent(dossier: Dossier, since: Moment) -> Bool {
+spec fn has_cell_in(dossier: Dossier, area: Area) -> Bool {
+  any cell: Cell { dossier.region.has(cell) and area.has(cell) }
+}
+
+// The region has a finding that the report mustn't leave out.
+pub spec fn has_finding(dossier: Dossier, focus: Focus) -> Bool {
+  dossier.findings.size > 0 and match focus {
+    :whole_wall => true
+    :since(start) => keeps_flags(dossier, start.moment)
+    :at(area) => has_cell_in(dossier, area)
+  }
+}
+
+pub spec fn needs_history(dossier: Dossier, selection: Selection) -> Bool {
+  has_finding(dossier, selection.focus) or match selection.focus {
+    :whole_wall => selection.shows_all
+    :since(start) => selection.shows_all and has_line_since(dossier, start.moment)
+    :at(area) => has_cell_in(dossier, area)
+  }
+}
+
+fn is_recent(dossier: Dossier, since: Moment) -> Bool {
   dossier.history.any(entry => entry.time >= since)
 }
 
@@ -51,4 +78,13 @@ pub fn drop_old_flags(edit wall: [Dossier], since: Moment) -> Int {
   }
 
   left_out
+}
+
+// With --since, the old flags have to have been dropped first.
+pub fn Selection.gets_history(self, dossier: Dossier) -> Bool {
+  match @focus {
+    :whole_wall => dossier.is_flagged() or @shows_all
+    :since(start) => dossier.is_flagged() or (@shows_all and is_recent(dossier, start.moment))
+    :at(area) => dossier.region.reaches(area)
+  }
 }
