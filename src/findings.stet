@@ -35,7 +35,7 @@ fn contact_problem(contact: Contact) -> Problem? {
 }
 
 // A rinse doesn't reach the wall where a compress is lying.
-pub fn is_covered(laid: [Contact], step: Int) -> Bool {
+fn is_covered(laid: [Contact], step: Int) -> Bool {
   laid.any(contact => contact.is_on_during(step))
 }
 

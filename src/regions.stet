@@ -31,7 +31,7 @@ pub fn Region.patches_in(self, area: Area?) -> List<Area> {
 
 pub fn Region.cell_count(self) -> i128 { @patches.sum(patch => patch.cell_count()) }
 
-pub spec fn cover_at(areas: [Area], cell: Cell) -> List<Int> {
+spec fn cover_at(areas: [Area], cell: Cell) -> List<Int> {
   claim every i in result { 0 <= i < areas.size and areas[i].has(cell) }
   claim every i, area in areas {
     if area.has(cell) { result.has(i) }
@@ -184,7 +184,7 @@ spec fn holds(groups: PatchesByCover, cell: Cell) -> Bool {
   any _, patches in groups { patches.any(patch => patch.has(cell)) }
 }
 
-fn file_patches(edit groups: PatchesByCover, areas: [Area], rows: Span) {
+fn add_strip(edit groups: PatchesByCover, areas: [Area], rows: Span) {
   proved require is_sound(groups, areas), every area in areas { is_uncut(rows, area.rows) }
   claim is_sound(groups, areas)
   claim every cell: Cell {
@@ -243,7 +243,7 @@ pub fn divide(areas: [Area]) -> List<Region> {
       }
     }
 
-    file_patches(edit groups, areas, rows)
+    add_strip(edit groups, areas, rows)
   }
 
   prove every cell: Cell { holds(groups, cell) == areas.any(area => area.has(cell)) }

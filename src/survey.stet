@@ -22,11 +22,6 @@ pub fn Dossier.label(self) -> Text {
   if @is_flagged() { "{@number}!" } else { "{@number}" }
 }
 
-// Every compress is paired as the history records, and no harm goes unflagged.
-spec fn Dossier.is_complete(self) -> Bool {
-  contacts.is_pairing(@contacts, @history) and harms.flags_all(@findings, @history, @contacts)
-}
-
 spec fn Dossier.runs_forward(self) -> Bool {
   work_log.is_in_order(@history) and every contact in @contacts {
     if contact.removal is some(removal) { removal.contact_time >= 0s }
@@ -46,34 +41,30 @@ pub spec fn is_stray(entry: Entry, wall: [Dossier]) -> Bool {
   entry.action is :remove(_) and not lifts_anything(entry.line, wall)
 }
 
-spec fn Dossier.flags_strays(self, wall: [Dossier]) -> Bool {
-  every step, entry in @history {
-    if is_stray(entry, wall) { @findings.has(Finding { step, problem: :stray_removal }) }
+// Every stray removal is flagged, and no other step is flagged as one.
+spec fn Dossier.flags_just_strays(self, wall: [Dossier]) -> Bool {
+  every step: Size {
+    @findings.has(Finding { step, problem: :stray_removal })
+      == (@history.get(step) is some(entry) and is_stray(entry, wall))
   }
 }
 
-spec fn Dossier.is_truthful(self, wall: [Dossier]) -> Bool {
-  every finding in @findings {
-    if finding.problem is :stray_removal {
-      @history.get(finding.step) is some(entry) and is_stray(entry, wall)
-    } else {
-      grounds.shows(finding.problem, finding.step, @history, @contacts)
-    }
-  }
-}
-
-// The contacts and the findings are right, as far as the region's own history can show.
+// Every compress is paired as the history records, no harm goes unflagged, and each finding has its
+// grounds. This goes by the region's own history, so it has to leave out stray removals.
 pub spec fn Dossier.is_judged(self) -> Bool {
   opaque
-  @is_complete() and every finding in @findings {
-    finding.problem is :stray_removal
-      or grounds.shows(finding.problem, finding.step, @history, @contacts)
-  }
+  contacts.is_pairing(@contacts, @history)
+    and harms.flags_all(@findings, @history, @contacts)
+    and every finding in @findings {
+      finding.problem is :stray_removal
+        or grounds.shows(finding.problem, finding.step, @history, @contacts)
+    }
 }
 
 fn dossier_of(entries: [Entry], number: Int, region: Region) -> Dossier {
   claim result.region == region and result.history == region.cover.map(at => entries[at])
-  claim result.is_complete()
+  claim contacts.is_pairing(result.contacts, result.history)
+  claim harms.flags_all(result.findings, result.history, result.contacts)
   claim grounds.shows_all(result.findings, result.history, result.contacts)
 
   history = region.cover.map(at => entries[at])
@@ -164,10 +155,8 @@ pub fn examine(entries: [Entry]) -> List<Dossier> {
   }
 
   // All that breaks a rule is flagged, and nothing else is.
-  claim every dossier in result { dossier.is_complete() }
-  claim every dossier in result { dossier.flags_strays(result) }
-  claim every dossier in result { dossier.is_truthful(result) }
   claim every dossier in result { dossier.is_judged() }
+  claim every dossier in result { dossier.flags_just_strays(result) }
 
   // Time never runs backward in a history, so no contact time is negative.
   claim every cell: Cell {

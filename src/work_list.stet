@@ -73,7 +73,7 @@ spec fn is_filed(groups: PatchesByNeed, need: Need, cell: Cell) -> Bool {
   groups.get(need) is some(patches) and patches.any(patch => patch.has(cell))
 }
 
-fn file_patches(edit groups: PatchesByNeed, their_needs: [Need], patches: [Area]) {
+fn file_under_needs(edit groups: PatchesByNeed, their_needs: [Need], patches: [Area]) {
   proved require patches.size > 0, every _, filed in groups { filed.size > 0 }
   claim every _, filed in groups { filed.size > 0 }
   claim every need: Need {
@@ -135,8 +135,8 @@ fn treated_items(wall: [Dossier], coats: [Coat], now: Second, area: Area?) -> Li
     patches = dossier.region.patches_in(area)
     if not patches.is_empty() {
       region_needs = needs.of(dossier, coats, now)
-      file_patches(edit groups, region_needs, patches)
-      file_patches(edit blocked, needs.blocked_rinses(region_needs), patches)
+      file_under_needs(edit groups, region_needs, patches)
+      file_under_needs(edit blocked, needs.blocked_rinses(region_needs), patches)
     }
   }
 
