@@ -63,21 +63,23 @@ fn blocked_line(item: Item, page: Page) -> Text {
   with_cells("    remove first", item.blocked, page.width)
 }
 
+fn item_lines(item: Item, page: Page) -> List<Text> {
+  claim result.has(item_line(item, page))
+  claim if item.blocked.size > 0 { result.has(blocked_line(item, page)) }
+
+  if item.blocked.is_empty() { return [item_line(item, page)] }
+  [item_line(item, page), blocked_line(item, page)]
+}
+
 fn section_lines(section: Section, items: [Item], page: Page) -> List<Text> {
   claim every item in items {
     if Section.of(item.need) == section {
-      result.has(item_line(item, page))
-        and if item.blocked.size > 0 { result.has(blocked_line(item, page)) }
+      every line in item_lines(item, page) { result.has(line) }
     }
   }
 
-  var listed = List<Text>()
-  for item in items {
-    if Section.of(item.need) != section { continue }
-    listed.push(item_line(item, page))
-    if not item.blocked.is_empty() { listed.push(blocked_line(item, page)) }
-  }
-
+  listed =
+    items.filter(item => Section.of(item.need) == section).flat_map(item => item_lines(item, page))
   heading: List<Text> = ["", section.title()]
   heading + if listed.is_empty() { ["  nothing"] } else { listed }
 }

@@ -103,6 +103,12 @@ fn treated_items(wall: [Dossier], coats: [Coat], now: Second, area: Area?) -> Li
     }
   }
 
+  claim every item in result {
+    every cell: Cell {
+      if item.is_blocked(cell) { item.has(cell) }
+    }
+  }
+
   claim every item in result { item.outline.size > 0 }
   claim every need: Need { result.count(item => item.need == need) <= 1 }
   claim every dossier in wall {
