@@ -274,6 +274,16 @@ pub fn draw_up(entries: [Entry], coats: [Coat], now: Second, area: Area?) -> Lis
   }
 
   dossiers = survey.examine(entries)
+
+  // This ties a region's stray removal to its line of the log, which is otherwise a long search.
+  prove every dossier in dossiers {
+    every cell: Cell {
+      every entry in dossier.history {
+        if dossier.region.has(cell) { entries.has(entry) and entry.area.has(cell) }
+      }
+    }
+  }
+
   var items = treated_items(dossiers, coats, now, area)
   if area is some(bounds) { items += untreated_items(entries, coats, bounds) }
   items.sort_by(item => order_in_section(item.need))
