@@ -28,48 +28,41 @@
 ## Other rules
 - Cells have the same history if the same lines of the log cover them. So a region may be in several
   pieces, and two lines that say the same thing side by side make two regions.
-- The wall has no given edge, so a slip such as `D33` for `D3`, or a name such as `bay2`, is a cell.
-- A cell that only a removal reached counts as treated.
 - Regions are numbered from the top left, so their numbers can change when the log grows.
+- A removal that lifts nothing in a region is still part of its history, so its cells count as
+  treated and it can make the region recent. But it doesn't wet the wall.
 - A line that's repeated counts as work that was repeated.
-- Two different materials, one after the other, aren't "treated twice". Each has its own limit.
-- The contact times of repeated compresses don't add up. Each is judged by itself.
-- The computer's clock plays no part. The report flags a compress that's still on, or a rinse that
-  isn't due yet. The work list marks them with `!` only once TIME is past their deadline.
-- A compress with no removal isn't also flagged for long contact or a missed rinse.
-- A rinse doesn't count where any compress is still lying, though it does need its drying time.
+- Each material has its own count, so two different ones in turn aren't "treated twice". Each
+  compress has its own contact time, and those don't add up.
+- The computer's clock plays no part. The report flags a compress that's still on, or a rinse that's
+  still owed, even if it isn't due yet.
 - Any rinse material rinses off any compress, and one rinse serves all that were removed before it.
-- A later step never shortens an earlier one's drying time. The report names the last to dry.
-- A removal that lifts nothing in a region is still part of its history, but doesn't wet it.
-- A removal isn't stray if it lifts a compress in even one cell, however many others it reaches.
-- Headings, actions, kinds, materials and cell names ignore case. Blank rows and other columns are
-  ignored, and a row may leave off its last cells.
-- Ignored columns may have the same heading. A repeated heading of a column that's read is refused.
+- Every rinse needs its drying time, even one over a compress, and a later step never shortens an
+  earlier one's.
+- Headings, actions, kinds, materials and cell names ignore case. Blank rows are ignored, and a row
+  may leave off its last cells.
+- Other columns are ignored, and may have the same heading. A repeated heading of a column that's
+  read is refused.
 - Minutes and seconds need two digits. A month or a day may have one, and so may an hour of 0, 7, 8
   or 9.
 - A UTC offset has to be whole quarter hours from -12:00 to +14:00. A time that could be a span
   within a day, such as `09:00-10:00`, is refused. With seconds, `09:00:00-10:00` has an offset.
   No other negative offset needs seconds, so `23:00-01:00` is a time with an offset.
-- In the limits, `m` always means minutes.
 - A limit that doesn't apply to its kind of material is refused.
 - If the limits have no `max_applications` column, a compress or coat with a whole number in an
   unknown column is refused, since that heading may be mistyped. Adding the column settles it.
-- A note of several lines is accepted, with a warning that doesn't change the exit code.
-- A quoted cell of several lines is refused, though, if it could be hiding a row: if both of its
-  quotes stand alone, as ditto marks do, or it joins on a line that looks like another row. Such a
-  line has two of a time, an action and an area as cells (in the limits, a kind and a duration), or
-  has several separators with no space after them.
-- The header is searched for a joined row too, and so is `material`, where a joined row could reach
-  it. In the limits, a joined row is a second material, kind and drying time.
+- A quoted cell of several lines seems to hold a row if both of its quotes stand alone, as ditto
+  marks do, or it takes in a line that looks like another row. Such a line has two of a time, an
+  action and an area as cells (in the limits, a kind and a duration), or has several separators with
+  no space after them.
+- The header is searched for a lost line break too, and so is `material`, where a second row could
+  reach it. In the limits, a second row is a second material, kind and drying time.
 - The map is trimmed to what was treated. Histories are never wrapped to the page's width.
 - A stray removal stays under Check until the log is mended. Time and later rinses don't clear it.
 - "Later lines left out" counts the whole log's entries after TIME, even with `--at`.
-- Any line makes a region recent, even a removal that lifts nothing there. It's the line's time that
-  counts, so work that's logged late, with a time before TIME, doesn't.
-- `--since` leaves out an old region whose rinse is still owed. The work list has it.
-- The counts of what's left out have no commas, as in `9999`.
+- Counts of cells, and of what's left out, have no commas, as in `9999`.
 - A limit may have a fraction of a second, but a logged time can't. So the work list rounds a
   deadline down to a whole second, and a `from` time up.
 - A TIME that ends in `Z` is printed with `+00:00`. The work list prints a year past 9999 in full.
-- The work list and the "Since" line leave out zero seconds even before a negative offset. To log a
-  time such as `03:00-05:00`, or to give it as TIME, put them back.
+- Zero seconds aren't printed even before a negative offset. To log a printed time such as
+  `03:00-05:00`, or to give it as TIME, put them back.
