@@ -136,7 +136,6 @@ pub fn of(dossier: Dossier, coats: [Coat], now: Second) -> List<Need> {
     + rinses(dossier).map(chore => Need.rinse(chore))
     + strays(dossier).map(stray => Need.check(stray))
   prove every chore: Chore { work.has(:remove(chore)) == owed.is_removal(chore, dossier) }
-
   prove every chore: Chore { work.has(:rinse(chore)) == owed.is_rinse(chore, dossier) }
   prove every stray: Stray { work.has(:check(stray)) == owed.is_check(stray, dossier) }
   has_work_due = not work.is_empty()

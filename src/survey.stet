@@ -42,7 +42,7 @@ pub spec fn is_stray(entry: Entry, wall: [Dossier]) -> Bool {
 }
 
 // Every stray removal is flagged, and no other step is flagged as one.
-spec fn Dossier.flags_just_strays(self, wall: [Dossier]) -> Bool {
+pub spec fn Dossier.flags_just_strays(self, wall: [Dossier]) -> Bool {
   every step: Size {
     @findings.has(Finding { step, problem: :stray_removal })
       == (@history.get(step) is some(entry) and is_stray(entry, wall))

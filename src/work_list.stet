@@ -43,6 +43,15 @@ spec fn is_untreated(cell: Cell, entries: [Entry], area: Area?) -> Bool {
   area is some(bounds) and bounds.has(cell) and not entries.any(entry => entry.area.has(cell))
 }
 
+spec fn is_stray_at(cell: Cell, stray: Stray, entries: [Entry], wall: [Dossier]) -> Bool {
+  any entry in entries {
+    survey.is_stray(entry, wall)
+      and entry.area.has(cell)
+      and entry.time == stray.time
+      and entry.line == stray.line
+  }
+}
+
 spec fn allows_coat(items: [Item], cell: Cell) -> Bool {
   any item in items {
     item.need is :coat(_, :now | :from(_) | :untreated) and item.has(cell)
@@ -194,6 +203,28 @@ proof fn rinse_meets_removal(wall: [Dossier], coats: [Coat], now: Int) {
   }
 }
 
+// The regions' checks come from the stray removals in the log that reached their cells.
+proof fn checks_are_strays(entries: [Entry], wall: [Dossier], coats: [Coat], now: Int) {
+  require every dossier in wall { dossier.flags_just_strays(wall) }
+  require every cell: Cell {
+    wall.any(dossier => dossier.region.has(cell)) == entries.any(entry => entry.area.has(cell))
+  }
+
+  require every cell: Cell {
+    every dossier in wall {
+      if dossier.region.has(cell) {
+        dossier.history == entries.filter(entry => entry.area.has(cell))
+      }
+    }
+  }
+
+  claim every stray: Stray {
+    every cell: Cell {
+      is_needed_at(cell, :check(stray), wall, coats, now) == is_stray_at(cell, stray, entries, wall)
+    }
+  }
+}
+
 // Lists what these entries leave to be done in one area, or else on the whole wall.
 pub fn draw_up(entries: [Entry], coats: [Coat], now: Second, area: Area?) -> List<Item> {
   proved require work_log.is_in_order(entries)
@@ -256,12 +287,7 @@ pub fn draw_up(entries: [Entry], coats: [Coat], now: Second, area: Area?) -> Lis
   claim last survey.examine returned wall and every stray: Stray {
     every cell: Cell {
       lists(result, :check(stray), cell)
-        == (is_asked_about(cell, area) and any entry in entries {
-          survey.is_stray(entry, wall)
-            and entry.area.has(cell)
-            and entry.time == stray.time
-            and entry.line == stray.line
-        })
+        == (is_asked_about(cell, area) and is_stray_at(cell, stray, entries, wall))
     }
   }
 
@@ -274,19 +300,10 @@ pub fn draw_up(entries: [Entry], coats: [Coat], now: Second, area: Area?) -> Lis
   }
 
   dossiers = survey.examine(entries)
-
-  // This ties a region's stray removal to its line of the log, which is otherwise a long search.
-  prove every dossier in dossiers {
-    every cell: Cell {
-      every entry in dossier.history {
-        if dossier.region.has(cell) { entries.has(entry) and entry.area.has(cell) }
-      }
-    }
-  }
-
   var items = treated_items(dossiers, coats, now, area)
   if area is some(bounds) { items += untreated_items(entries, coats, bounds) }
   items.sort_by(item => order_in_section(item.need))
+  proof checks_are_strays(entries, dossiers, coats, now)
   proof rinse_meets_removal(dossiers, coats, now)
   items
 }
